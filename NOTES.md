@@ -1,0 +1,16 @@
+# Notes
+
+## Open questions about the spec
+- **How does an analyst say which table to change?** By its id, one table to an edit. If a chosen study doesn't use that table, perhaps because an earlier edit gave it a copy, the whole edit is refused. Tables aren't matched by name.
+- **What if a chosen study is signed off?** The whole edit is refused, so that nobody believes that study received it.
+- **Does a set that no study uses protect its tables?** No, since the spec only allows a copy for the sake of a study. Such a set shows an edit that's made in place, and keeps the original when the table is copied.
+- **Is every rate a chance?** Not necessarily, since interest and expenses are assumptions too. So a rate may be negative or over 1.
+- **Can a study's sets or a set's tables be changed, or anything be deleted?** The spec doesn't ask for that, so only an edit changes links, and nothing is deleted.
+
+## Rules that must always hold
+1. A signed-off study always yields exactly the rates it had at signing.
+2. My change reaches every study that I chose and no other, and touches only the rates that I named. If it's refused, nothing changes.
+3. A record is copied only when it must change and some study outside the edit still uses it.
+4. Chosen studies that shared a table before the edit still share one afterward.
+5. I never sign off rates that changed after I read them.
+6. Only analysts build and edit, and only reviewers sign off.

@@ -1,0 +1,26 @@
+// What the scenes share. Each runs the real server beside an empty database.
+import json
+import server/db { Schema }
+import server/scenarios { TestClient, as_user }
+import server/test_db
+import ./access { Role }
+import ./database
+import ./main
+
+const admin_token: Str = "the admin's token for tests"
+
+pub fn with_server(scene: fn()) {
+  test_db.run(main.main, database.Migrations.steps, settings: ["ADMIN_TOKEN={admin_token}"], scene)
+}
+
+fn with_token(name: Str, token: Str) -> TestClient {
+  as_user(name).with_header("authorization", "Bearer {token}")
+}
+
+pub fn admin() -> TestClient { with_token("admin", admin_token) }
+
+pub fn add_account(name: Str, role: Role) -> TestClient {
+  body = json.object().put("name", name).put("role", role).finish()
+  id = admin().post("/accounts", body).int_at("id")
+  with_token(name, admin().post("/accounts/{id}/token", "").text_at("token"))
+}

@@ -1,0 +1,45 @@
+// The contents of a rate table, and what a change does to them.
+import json { Json }
+
+// A policy year, an age or a calendar year, as the table's author chooses.
+pub type Year = Int where 0 <= it <= 9999
+
+// At most 15 digits, so that a client which reads JSON numbers as floats doesn't round one.
+pub type Rate = Decimal(9) where -1_000_000 < it < 1_000_000
+
+pub data YearRate { year: Year, rate: Rate }
+pub YearRate is Json
+
+pub type Rates = List<YearRate>
+  where 1 <= it.size <= 1000 and has_distinct_years(it),
+    "must have 1 to 1000 rates, each for a different year"
+
+fn has_distinct_years(rates: [YearRate]) -> Bool {
+  for at, entry in rates {
+    if rates[..at].any(earlier => earlier.year == entry.year) { return false }
+  }
+
+  true
+}
+
+// Returns a year that `changes` has and the table doesn't.
+pub fn unknown_year(current: Rates, changes: Rates) -> Year? {
+  (try changes.first_where(change => not current.any(entry => entry.year == change.year))).year
+}
+
+// `after` has every change, the same years as `before`, and no other difference.
+pub spec fn is_changed(before: [YearRate], changes: [YearRate], after: [YearRate]) -> Bool {
+  after.size == before.size
+    and (every change in changes { after.has(change) })
+    and every i in 0..before.size {
+      after[i].year == before[i].year and (after[i] == before[i] or changes.has(after[i]))
+    }
+}
+
+pub fn with_changes(current: Rates, changes: Rates) -> Rates {
+  proved require unknown_year(current, changes) is none
+  claim is_changed(current, changes, result)
+  claim (result == current) == changes.all(change => current.has(change))
+
+  current.map(entry => changes.first_where(change => change.year == entry.year) else entry)
+}

@@ -1,12 +1,15 @@
 // Who is calling, and which rows they may reach. A statement takes each SQL table from one of these
 // functions, so a handler can't write to it without a caller who has the role for that.
 
+import error
 import json { Json }
 import keys
 import sql { Row }
 import server/auth
-import server/http { Staff }
+import server/http { SignedIn, Staff }
+import server/row_ids { Id }
 import server/tables
+import server/verbs { NoDatabase }
 
 // ## Callers
 
@@ -36,6 +39,16 @@ pub fn sign_in(request: http.SignInRequest, admin_token: keys.Key) -> auth.SignI
   })
 }
 
+pub check Analyst {}
+
+pub Analyst is verbs.Caller<Text> {
+  checks = ["analyst"]
+  fn admit(take by: SignedIn<Text>, _given: (), edit _tx: NoDatabase) -> Analyst {
+    if by.role != Int(Role.analyst) { fail error.forbidden("only an analyst may do that") }
+    Analyst {}
+  }
+}
+
 // ## Accounts
 
 pub type Accounts {}
@@ -48,3 +61,19 @@ Accounts is tables.OfMember {
 pub fn accounts(admin: Staff<Text>) -> sql.Writable<Accounts, sql.Everyone> {
   Accounts.whole().for_staff(admin)
 }
+
+// ## The library
+// It's one insurer's, so everyone who is signed in may read all of it.
+
+pub type RateTables {}
+pub type TableId = Id<RateTables>
+RateTables is tables.Shared { name = "rate_table" }
+
+pub RateTables is row_ids.Table {
+  Key = Int
+  fn column() -> row_ids.Column { RateTables.whole().ids_in("id") }
+}
+
+pub fn rate_tables() -> sql.Rows<RateTables> { RateTables.rows().read_only() }
+
+pub fn Analyst.rate_tables(self) -> sql.Writable<RateTables, sql.Everyone> { RateTables.rows() }

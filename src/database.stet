@@ -22,5 +22,15 @@ pub Migrations is db.Schema {
         insert into account (name, role) values ('admin', 'admin')
         """,
     ),
+    db.step(
+      "create_rate_table",
+      """
+        create table rate_table (
+          id bigserial primary key,
+          name text not null,
+          copied_from bigint references rate_table,
+          rates jsonb not null)
+        """,
+    ),
   ]
 }

@@ -24,3 +24,9 @@ pub fn add_account(name: Str, role: Role) -> TestClient {
   id = admin().post("/accounts", body).int_at("id")
   with_token(name, admin().post("/accounts/{id}/token", "").text_at("token"))
 }
+
+// Adds a table whose rate is 0.1 in year 1 and 0.2 in year 2.
+pub fn add_table(analyst: TestClient, name: Str = "lapse") -> Int {
+  rates = `[{"year":1,"rate":0.1},{"year":2,"rate":0.2}]`
+  analyst.post("/tables", json.object().put("name", name).raw("rates", rates).finish()).int_at("id")
+}

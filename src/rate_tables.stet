@@ -1,0 +1,42 @@
+// The routes that add and show rate tables.
+import error
+import json { Json }
+import sql { Row }
+import server/db { Page, Tx }
+import server/http { Created, SignedIn }
+import server/row
+import server/verbs { Verbs }
+import ./access { Analyst, TableId }
+import ./inputs { Name, Paging }
+import ./rates { Rates }
+
+pub fn add_routes(edit router: http.Router<Text>) {
+  router.change("POST /tables", add_table)
+  router.read("GET /tables", list_tables)
+  router.read("GET /tables/:id", show_table)
+}
+
+pub data RateTable { id: TableId, name: Text, copied_from: TableId?, rates: json.AsText<Rates> }
+pub RateTable is Json { writes_null = true }
+pub RateTable is Row
+
+data NewTable is Json { name: Name, rates: Rates }
+
+fn add_table(analyst: Analyst, edit tx: Tx, new: NewTable) -> Created<RateTable> {
+  by_year = json.AsText<Rates>(new.rates.sorted_by(entry => entry.year))
+  Created(
+    row.required(
+      tx.execute_one<RateTable>(
+        "insert into {analyst.rate_tables()} (name, rates) values ({new.name}, {by_year}) returning *"
+      )
+    )
+  )
+}
+
+fn list_tables(_: SignedIn<Text>, paging: Paging) -> Page<RateTable> {
+  db.page<RateTable>(access.rate_tables(), "id", paging.page())
+}
+
+fn show_table(_: SignedIn<Text>, id: TableId) -> RateTable {
+  error.found(db.find<RateTable>(access.rate_tables(), id))
+}

@@ -77,3 +77,23 @@ pub RateTables is row_ids.Table {
 pub fn rate_tables() -> sql.Rows<RateTables> { RateTables.rows().read_only() }
 
 pub fn Analyst.rate_tables(self) -> sql.Writable<RateTables, sql.Everyone> { RateTables.rows() }
+
+pub type Sets {}
+pub type SetId = Id<Sets>
+Sets is tables.Shared { name = "assumption_set" }
+
+pub Sets is row_ids.Table {
+  Key = Int
+  fn column() -> row_ids.Column { Sets.whole().ids_in("id") }
+}
+
+pub fn sets() -> sql.Rows<Sets> { Sets.rows().read_only() }
+
+pub fn Analyst.sets(self) -> sql.Writable<Sets, sql.Everyone> { Sets.rows() }
+
+pub type SetTables {}
+SetTables is tables.Shared { name = "set_table" }
+
+pub fn set_tables() -> sql.Rows<SetTables> { SetTables.rows().read_only() }
+
+pub fn Analyst.set_tables(self) -> sql.Writable<SetTables, sql.Everyone> { SetTables.rows() }

@@ -32,5 +32,19 @@ pub Migrations is db.Schema {
           rates jsonb not null)
         """,
     ),
+    db.step(
+      "create_assumption_set",
+      """
+        create table assumption_set (
+          id bigserial primary key,
+          name text not null,
+          copied_from bigint references assumption_set);
+        create table set_table (
+          set_id bigint not null references assumption_set,
+          table_id bigint not null references rate_table,
+          primary key (set_id, table_id));
+        create index set_table_by_table on set_table (table_id, set_id)
+        """,
+    ),
   ]
 }

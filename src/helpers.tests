@@ -30,3 +30,7 @@ pub fn add_table(analyst: TestClient, name: Str = "lapse") -> Int {
   rates = `[{"year":1,"rate":0.1},{"year":2,"rate":0.2}]`
   analyst.post("/tables", json.object().put("name", name).raw("rates", rates).finish()).int_at("id")
 }
+
+pub fn add_set(analyst: TestClient, tables: [Int], name: Str = "base") -> Int {
+  analyst.post("/sets", json.object().put("name", name).put("tables", tables).finish()).int_at("id")
+}

@@ -13,10 +13,12 @@ import ./access { Role }
 import ./accounts
 import ./database
 import ./rate_tables
+import ./assumption_sets
 
 fn add_routes(edit router: http.Router<Text>) {
   accounts.add_routes(edit router)
   rate_tables.add_routes(edit router)
+  assumption_sets.add_routes(edit router)
   router.health("/healthz", () => true)
 }
 

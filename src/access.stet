@@ -97,3 +97,23 @@ SetTables is tables.Shared { name = "set_table" }
 pub fn set_tables() -> sql.Rows<SetTables> { SetTables.rows().read_only() }
 
 pub fn Analyst.set_tables(self) -> sql.Writable<SetTables, sql.Everyone> { SetTables.rows() }
+
+pub type Studies {}
+pub type StudyId = Id<Studies>
+Studies is tables.Shared { name = "study" }
+
+pub Studies is row_ids.Table {
+  Key = Int
+  fn column() -> row_ids.Column { Studies.whole().ids_in("id") }
+}
+
+pub fn studies() -> sql.Rows<Studies> { Studies.rows().read_only() }
+
+pub fn Analyst.studies(self) -> sql.Writable<Studies, sql.Everyone> { Studies.rows() }
+
+pub type StudySets {}
+StudySets is tables.Shared { name = "study_set" }
+
+pub fn study_sets() -> sql.Rows<StudySets> { StudySets.rows().read_only() }
+
+pub fn Analyst.study_sets(self) -> sql.Writable<StudySets, sql.Everyone> { StudySets.rows() }

@@ -46,5 +46,16 @@ pub Migrations is db.Schema {
         create index set_table_by_table on set_table (table_id, set_id)
         """,
     ),
+    db.step(
+      "create_study",
+      """
+        create table study (id bigserial primary key, name text not null);
+        create table study_set (
+          study_id bigint not null references study,
+          set_id bigint not null references assumption_set,
+          primary key (study_id, set_id));
+        create index study_set_by_set on study_set (set_id, study_id)
+        """,
+    ),
   ]
 }

@@ -34,3 +34,13 @@ pub fn add_table(analyst: TestClient, name: Str = "lapse") -> Int {
 pub fn add_set(analyst: TestClient, tables: [Int], name: Str = "base") -> Int {
   analyst.post("/sets", json.object().put("name", name).put("tables", tables).finish()).int_at("id")
 }
+
+pub fn add_study(analyst: TestClient, sets: [Int], name: Str = "pricing") -> Int {
+  analyst.post("/studies", json.object().put("name", name).put("sets", sets).finish()).int_at("id")
+}
+
+// Returns the ids in one page of a list.
+pub fn ids_at(client: TestClient, path: Str) -> List<Int> {
+  page = client.get(path)
+  List.filled_by(page.int_at("items.size"), i => page.int_at("items.{i}.id"))
+}

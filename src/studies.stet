@@ -1,0 +1,82 @@
+// The routes that build studies from sets, show their rates, and say which of them share a table.
+import error
+import json { Json }
+import sql { Row }
+import server/db { Page, Tx }
+import server/http { Created, SignedIn }
+import server/row
+import server/verbs { Verbs }
+import ./access { Analyst, SetId, StudyId, TableId }
+import ./inputs { Name, Paging }
+import ./rate_tables { RateTable }
+
+pub fn add_routes(edit router: http.Router<Text>) {
+  router.change("POST /studies", add_study)
+  router.read("GET /studies", list_studies)
+  router.read("GET /studies/:id", show_study)
+  router.query("GET /studies/:id/rates", list_rates)
+  router.query("GET /tables/:id/studies", list_sharers)
+}
+
+data Study is Row { id: StudyId, name: Text, sets: List<SetId> }
+Study is Json { writes_null = true }
+
+fn studies_with_sets() -> sql.Rows<Study> {
+  """
+    select id, name,
+      array(select set_id from {access.study_sets()}
+            where study_id = study.id order by set_id) as sets
+    from {access.studies()}
+    """
+}
+
+type SetIds = Set<SetId> where 1 <= it.size <= 100
+data NewStudy is Json { name: Name, sets: SetIds }
+
+fn add_study(analyst: Analyst, edit tx: Tx, new: NewStudy) -> Created<Study> {
+  id = row.required(
+    tx.execute_one<StudyId>(
+      "insert into {analyst.studies()} (name) values ({new.name}) returning id"
+    )
+  )
+  linked = tx.execute_all<SetId>("""
+    insert into {analyst.study_sets()} (study_id, set_id)
+    select {id}, id from {access.sets()} where id = any({new.sets})
+    returning set_id
+    """)
+  for wanted in new.sets {
+    if not linked.has(wanted) {
+      fail error.new(422, "there's no set {wanted.value}", code: "unknown_set")
+    }
+  }
+
+  Created(row.required(tx.find<Study>(studies_with_sets(), id)))
+}
+
+fn list_studies(_: SignedIn<Text>, paging: Paging) -> Page<Study> {
+  db.page<Study>(studies_with_sets(), "id", paging.page())
+}
+
+fn show_study(_: SignedIn<Text>, id: StudyId) -> Study {
+  error.found(db.find<Study>(studies_with_sets(), id))
+}
+
+// A table that's in several of the study's sets is listed once.
+fn list_rates(_: SignedIn<Text>, edit tx: Tx, id: StudyId, paging: Paging) -> Page<RateTable> {
+  study = error.found(tx.find<Study>(studies_with_sets(), id))
+  used = access.rate_tables().where("""
+    id in (select set_table.table_id from {access.set_tables()}
+           where set_table.set_id = any({study.sets}))
+    """)
+  tx.page<RateTable>(used, "id", paging.page())
+}
+
+fn list_sharers(_: SignedIn<Text>, edit tx: Tx, id: TableId, paging: Paging) -> Page<Study> {
+  _ = error.found(tx.one<TableId>("select id from {access.rate_tables()} where id = {id}"))
+  sharers = studies_with_sets().where("""
+    id in (select study_set.study_id
+           from {access.study_sets()} join {access.set_tables()} using (set_id)
+           where set_table.table_id = {id})
+    """)
+  tx.page<Study>(sharers, "id", paging.page())
+}

@@ -1,0 +1,37 @@
+import server/scenarios
+import ./helpers { add_account, add_set, add_table, ids_at, with_server }
+
+with scenarios
+
+test "a study yields each table of its sets once, and a table lists the studies that share it" {
+  with_server(() => {
+    (ann, rex) = (add_account("ann", :analyst), add_account("rex", :reviewer))
+    (lapse, mortality, unused) = (add_table(ann), add_table(ann, "mortality"), add_table(ann))
+    (small, large) = (add_set(ann, [lapse]), add_set(ann, [lapse, mortality]))
+    (term, annuity) = (helpers.add_study(ann, [small]), helpers.add_study(ann, [large, small]))
+
+    expect ids_at(rex, "/studies") == [term, annuity]
+    expect rex.get("/studies/{annuity}").json_at("sets") == "[{small},{large}]"
+    expect ids_at(rex, "/studies/{term}/rates") == [lapse]
+    expect ids_at(rex, "/studies/{annuity}/rates") == [lapse, mortality]
+    expect rex.get("/studies/{term}/rates").json_at("items.0") == rex.get("/tables/{lapse}").body
+
+    expect ids_at(rex, "/tables/{lapse}/studies") == [term, annuity]
+    expect ids_at(rex, "/tables/{mortality}/studies") == [annuity]
+    expect ids_at(rex, "/tables/{unused}/studies").is_empty()
+    for path in ["/studies/99", "/studies/99/rates", "/tables/99/studies"] {
+      expect rex.get(path).status() == 404
+    }
+  })
+}
+
+test "a study with an unknown set, or with none, isn't saved" {
+  with_server(() => {
+    ann = add_account("ann", :analyst)
+    _ = add_set(ann, [add_table(ann)])
+    unknown = ann.post("/studies", `{"name":"term","sets":[1,99]}`)
+    expect unknown.status() == 422 and unknown.text_at("error") == "there's no set 99"
+    expect ann.post("/studies", `{"name":"term","sets":[]}`).status() == 400
+    expect ids_at(ann, "/studies").is_empty()
+  })
+}

@@ -49,6 +49,16 @@ pub Analyst is verbs.Caller<Text> {
   }
 }
 
+pub check Reviewer { pub account: Int }
+
+pub Reviewer is verbs.Caller<Text> {
+  checks = ["reviewer"]
+  fn admit(take by: SignedIn<Text>, _given: (), edit _tx: NoDatabase) -> Reviewer {
+    if by.role != Int(Role.reviewer) { fail error.forbidden("only a reviewer may do that") }
+    Reviewer { account: by.id.to_int() else panic("sign_in gives an account's number") }
+  }
+}
+
 // ## Accounts
 
 pub type Accounts {}
@@ -110,6 +120,8 @@ pub Studies is row_ids.Table {
 pub fn studies() -> sql.Rows<Studies> { Studies.rows().read_only() }
 
 pub fn Analyst.studies(self) -> sql.Writable<Studies, sql.Everyone> { Studies.rows() }
+
+pub fn Reviewer.studies(self) -> sql.Writable<Studies, sql.Everyone> { Studies.rows() }
 
 pub type StudySets {}
 StudySets is tables.Shared { name = "study_set" }

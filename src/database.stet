@@ -57,5 +57,15 @@ pub Migrations is db.Schema {
         create index study_set_by_set on study_set (set_id, study_id)
         """,
     ),
+    db.step(
+      "add_sign_off",
+      """
+        alter table study
+          add column revision bigint not null default 1,
+          add column signed_by bigint references account,
+          add column signed_at timestamptz,
+          add constraint signature_is_whole check ((signed_by is null) = (signed_at is null))
+        """,
+    ),
   ]
 }

@@ -1,7 +1,7 @@
 // What the scenes share. Each runs the real server beside an empty database.
 import json
 import server/db { Schema }
-import server/scenarios { TestClient, as_user }
+import server/scenarios { Reply, TestClient, as_user }
 import server/test_db
 import ./access { Role }
 import ./database
@@ -37,6 +37,10 @@ pub fn add_set(analyst: TestClient, tables: [Int], name: Str = "base") -> Int {
 
 pub fn add_study(analyst: TestClient, sets: [Int], name: Str = "pricing") -> Int {
   analyst.post("/studies", json.object().put("name", name).put("sets", sets).finish()).int_at("id")
+}
+
+pub fn sign(reviewer: TestClient, study: Int, revision: Int = 1) -> Reply {
+  reviewer.post("/studies/{study}/sign-off", json.object().put("revision", revision).finish())
 }
 
 // Returns the ids in one page of a list.

@@ -1,4 +1,5 @@
-// The routes that build studies from sets, show their rates, and say which of them share a table.
+// The routes that build studies from sets, show their rates, sign them off, and say which of them
+// share a table.
 import error
 import json { Json }
 import sql { Row }
@@ -6,7 +7,7 @@ import server/db { Page, Tx }
 import server/http { Created, SignedIn }
 import server/row
 import server/verbs { Verbs }
-import ./access { Analyst, SetId, StudyId, TableId }
+import ./access { Analyst, Reviewer, SetId, StudyId, TableId }
 import ./inputs { Name, Paging }
 import ./rate_tables { RateTable }
 
@@ -15,15 +16,24 @@ pub fn add_routes(edit router: http.Router<Text>) {
   router.read("GET /studies", list_studies)
   router.read("GET /studies/:id", show_study)
   router.query("GET /studies/:id/rates", list_rates)
+  router.change("POST /studies/:id/sign-off", sign_off)
   router.query("GET /tables/:id/studies", list_sharers)
 }
 
-data Study is Row { id: StudyId, name: Text, sets: List<SetId> }
+data Study is Row {
+  id: StudyId,
+  name: Text,
+  sets: List<SetId>,
+  revision: Int,  // This goes up with each edit that changes the study's rates.
+  signed_by: Int?,
+  signed_at: Moment?,
+}
+
 Study is Json { writes_null = true }
 
 fn studies_with_sets() -> sql.Rows<Study> {
   """
-    select id, name,
+    select id, name, revision, signed_by, signed_at,
       array(select set_id from {access.study_sets()}
             where study_id = study.id order by set_id) as sets
     from {access.studies()}
@@ -69,6 +79,26 @@ fn list_rates(_: SignedIn<Text>, edit tx: Tx, id: StudyId, paging: Paging) -> Pa
            where set_table.set_id = any({study.sets}))
     """)
   tx.page<RateTable>(used, "id", paging.page())
+}
+
+// The revision that the reviewer read, so that they can't sign for rates that they haven't seen.
+data SignOff is Json { revision: Int }
+
+fn sign_off(reviewer: Reviewer, edit tx: Tx, id: StudyId, seen: SignOff) -> Study {
+  study = error.found(tx.find<Study>(studies_with_sets(), id))
+  if study.signed_at is not none {
+    fail error.conflict("the study is already signed off", code: "signed_off")
+  }
+
+  if study.revision != seen.revision {
+    fail error.conflict("the study is at revision {study.revision}", code: "stale_revision")
+  }
+
+  tx.must_change("""
+    update {reviewer.studies()} set signed_by = {reviewer.account}, signed_at = now()
+    where id = {id}
+    """)
+  row.required(tx.find<Study>(studies_with_sets(), id))
 }
 
 fn list_sharers(_: SignedIn<Text>, edit tx: Tx, id: TableId, paging: Paging) -> Page<Study> {

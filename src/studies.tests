@@ -1,5 +1,5 @@
 import server/scenarios
-import ./helpers { add_account, add_set, add_table, ids_at, with_server }
+import ./helpers { add_account, add_set, add_table, ids_at, sign, with_server }
 
 with scenarios
 
@@ -33,5 +33,21 @@ test "a study with an unknown set, or with none, isn't saved" {
     expect unknown.status() == 422 and unknown.text_at("error") == "there's no set 99"
     expect ann.post("/studies", `{"name":"term","sets":[]}`).status() == 400
     expect ids_at(ann, "/studies").is_empty()
+  })
+}
+
+test "a reviewer signs a study off once, at the revision that it has" {
+  with_server(() => {
+    (ann, rex) = (add_account("ann", :analyst), add_account("rex", :reviewer))
+    study = helpers.add_study(ann, [add_set(ann, [add_table(ann)])])
+    expect sign(ann, study).status() == 403
+    expect sign(rex, 99).status() == 404
+    expect sign(rex, study, revision: 2).text_at("code") == "stale_revision"
+    expect rex.get("/studies/{study}").json_at("signed_at") == "null"
+
+    signed = sign(rex, study)
+    expect signed.int_at("signed_by") == 3 and signed.text_at("signed_at").starts_with("2027-03-01")
+    expect sign(add_account("ria", :reviewer), study).text_at("code") == "signed_off"
+    expect rex.get("/studies/{study}").body == signed.body
   })
 }

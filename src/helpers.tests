@@ -6,6 +6,8 @@ import server/test_db
 import ./access { Role }
 import ./database
 import ./main
+import ./rate_tables { RateTable }
+import ./rates { Rate, YearRate }
 
 const admin_token: Str = "the admin's token for tests"
 
@@ -41,6 +43,23 @@ pub fn add_study(analyst: TestClient, sets: [Int], name: Str = "pricing") -> Int
 
 pub fn sign(reviewer: TestClient, study: Int, revision: Int = 1) -> Reply {
   reviewer.post("/studies/{study}/sign-off", json.object().put("revision", revision).finish())
+}
+
+// Sets the rate for year 1.
+pub fn set_rate(analyst: TestClient, table_id: Int, studies: [Int], rate: Rate = 0.5) -> Reply {
+  body = json.object().put("studies", studies).put("rates", [YearRate { year: 1, rate }]).finish()
+  analyst.post("/tables/{table_id}/edits", body)
+}
+
+// Returns all that a study yields, as each table's name and its rates, in order of name.
+pub fn rates_of(client: TestClient, study: Int) -> Text {
+  page = json.parse(client.get("/studies/{study}/rates").body)
+  lines = page.at("items").decode<List<RateTable>>().map(item => {
+    numbers = item.rates.value.map(entry => entry.rate.text().without_trailing_zeros())
+    "{item.name} {numbers.join(" ")}"
+  })
+
+  lines.sorted().join(", ")
 }
 
 // Returns the ids in one page of a list.

@@ -15,12 +15,14 @@ import ./database
 import ./rate_tables
 import ./assumption_sets
 import ./studies
+import ./edits
 
 fn add_routes(edit router: http.Router<Text>) {
   accounts.add_routes(edit router)
   rate_tables.add_routes(edit router)
   assumption_sets.add_routes(edit router)
   studies.add_routes(edit router)
+  edits.add_routes(edit router)
   router.health("/healthz", () => true)
 }
 

@@ -1,0 +1,86 @@
+import server/scenarios { TestClient }
+import ./helpers {
+  add_account, add_set, add_study, add_table, ids_at, rates_of, set_rate, sign, with_server,
+}
+
+with scenarios
+
+fn whole_library(client: TestClient) -> List<Text> {
+  ["/tables", "/sets", "/studies"].map(path => copy client.get(path).body)
+}
+
+test "an edit for every study that uses a table copies nothing, even if an unused set holds it" {
+  with_server(() => {
+    ann = add_account("ann", :analyst)
+    lapse = add_table(ann)
+    (base, _) = (add_set(ann, [lapse]), add_set(ann, [lapse]))
+    both = [add_study(ann, [base]), add_study(ann, [base])]
+    expect set_rate(ann, lapse, both).body
+      == `{"outcome":"edited_in_place","table":1,"copied_sets":[],"relinked_sets":[]}`
+    for study in both { expect rates_of(ann, study) == "lapse 0.5 0.2" }
+    expect ids_at(ann, "/tables") == [lapse] and ids_at(ann, "/sets").size == 2
+  })
+}
+
+test "an edit for some studies copies the table once, and only the sets that others use too" {
+  with_server(() => {
+    ann = add_account("ann", :analyst)
+    (lapse, mortality) = (add_table(ann), add_table(ann, "mortality"))
+    (common, ours) = (add_set(ann, [lapse, mortality], "common"), add_set(ann, [lapse]))
+    (term, annuity) = (add_study(ann, [common, ours]), add_study(ann, [common]))
+    outsider = add_study(ann, [common, add_set(ann, [lapse])])
+
+    edited = set_rate(ann, lapse, [term, annuity])
+    expect edited.text_at("outcome") == "copied" and edited.int_at("table") == 3
+    expect edited.json_at("copied_sets") == `[{"id":4,"copied_from":1}]`
+    expect edited.json_at("relinked_sets") == "[{ours}]"
+    expect ann.get("/tables/3").int_at("copied_from") == lapse
+    expect ann.get("/sets/4").body == `{"id":4,"name":"common","copied_from":1,"tables":[2,3]}`
+
+    for study in [term, annuity] {
+      expect rates_of(ann, study) == "lapse 0.5 0.2, mortality 0.1 0.2"
+    }
+
+    expect rates_of(ann, outsider) == "lapse 0.1 0.2, mortality 0.1 0.2"
+    expect ids_at(ann, "/tables/3/studies") == [term, annuity]
+    expect ids_at(ann, "/tables/{lapse}/studies") == [outsider]
+    expect ids_at(ann, "/tables/{mortality}/studies") == [term, annuity, outsider]
+    expect set_rate(ann, 3, [term, annuity], 0.6).text_at("outcome") == "edited_in_place"
+  })
+}
+
+test "an edit that's refused, or that changes no rate, leaves the library as it was" {
+  with_server(() => {
+    ann = add_account("ann", :analyst)
+    lapse = add_table(ann)
+    base = add_set(ann, [lapse])
+    (draft, signed) = (add_study(ann, [base]), add_study(ann, [base]))
+    stranger = add_study(ann, [add_set(ann, [add_table(ann)])])
+    expect sign(add_account("rex", :reviewer), signed).status() == 200
+    before = whole_library(ann)
+
+    expect set_rate(ann, lapse, [draft], 0.1).text_at("outcome") == "unchanged"
+    expect set_rate(ann, lapse, [draft, signed]).text_at("code") == "signed_off"
+    expect set_rate(ann, lapse, [draft, stranger]).text_at("code") == "table_not_used"
+    expect set_rate(ann, lapse, [draft, 99]).text_at("code") == "table_not_used"
+    expect set_rate(ann, lapse, []).status() == 400
+    expect set_rate(ann, lapse, [draft, draft]).status() == 400
+    expect set_rate(ann, 99, [draft]).status() == 404
+    body = `{"studies":[1],"rates":[{"year":1,"rate":0.5},{"year":3,"rate":0.5}]}`
+    expect ann.post("/tables/{lapse}/edits", body).text_at("code") == "unknown_year"
+    expect whole_library(ann) == before
+  })
+}
+
+test "a reviewer can't sign for rates that changed after they read them" {
+  with_server(() => {
+    (ann, rex) = (add_account("ann", :analyst), add_account("rex", :reviewer))
+    lapse = add_table(ann)
+    base = add_set(ann, [lapse])
+    (changed, untouched) = (add_study(ann, [base]), add_study(ann, [base]))
+    expect set_rate(ann, lapse, [changed]).status() == 200
+    expect sign(rex, changed).text_at("code") == "stale_revision"
+    expect sign(rex, changed, revision: 2).status() == 200
+    expect sign(rex, untouched).status() == 200
+  })
+}

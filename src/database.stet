@@ -1,5 +1,6 @@
 // The SQL tables, and the rules that the database itself keeps.
 import server/db
+import server/db_rules
 import server/idempotency_sql
 
 pub type Migrations {}
@@ -65,6 +66,70 @@ pub Migrations is db.Schema {
           add column signed_by bigint references account,
           add column signed_at timestamptz,
           add constraint signature_is_whole check ((signed_by is null) = (signed_at is null))
+        """,
+    ),
+
+    // A signed-off study is frozen, along with each link and table that it reaches. The planner
+    // never asks for such a write, so these are for a mistake in the SQL, or in another program.
+    db_rules.on_update("signed_study_is_final", "study", "old.signed_at is null"),
+    db_rules.on_delete("signed_study_is_kept", "study", "old.signed_at is null"),
+    db_rules.on_insert(
+      "signed_study_gains_no_set",
+      "study_set",
+      "not exists (select 1 from study where id = new.study_id and signed_at is not null)",
+    ),
+    db_rules.on_delete(
+      "signed_study_loses_no_set",
+      "study_set",
+      "not exists (select 1 from study where id = old.study_id and signed_at is not null)",
+    ),
+    db_rules.on_update(
+      "signed_study_swaps_no_set",
+      "study_set",
+      """
+        not exists (select 1 from study where id = old.study_id and signed_at is not null)
+        and not exists (select 1 from study where id = new.study_id and signed_at is not null)
+        """,
+    ),
+    db_rules.on_insert(
+      "signed_set_gains_no_table",
+      "set_table",
+      """
+        not exists (
+          select 1 from study_set join study on study.id = study_set.study_id
+          where study_set.set_id = new.set_id and study.signed_at is not null)
+        """,
+    ),
+    db_rules.on_delete(
+      "signed_set_loses_no_table",
+      "set_table",
+      """
+        not exists (
+          select 1 from study_set join study on study.id = study_set.study_id
+          where study_set.set_id = old.set_id and study.signed_at is not null)
+        """,
+    ),
+    db_rules.on_update(
+      "signed_set_swaps_no_table",
+      "set_table",
+      """
+        not exists (
+          select 1 from study_set join study on study.id = study_set.study_id
+          where study_set.set_id = old.set_id and study.signed_at is not null)
+        and not exists (
+          select 1 from study_set join study on study.id = study_set.study_id
+          where study_set.set_id = new.set_id and study.signed_at is not null)
+        """,
+    ),
+    db_rules.on_update(
+      "signed_table_is_final",
+      "rate_table",
+      """
+        not exists (
+          select 1 from set_table
+            join study_set on study_set.set_id = set_table.set_id
+            join study on study.id = study_set.study_id
+          where set_table.table_id = old.id and study.signed_at is not null)
         """,
     ),
   ]

@@ -1,0 +1,119 @@
+#!/usr/bin/env python3
+"""Runs the built server on its largest records, a widely shared table, and many edits at once."""
+import json
+import os
+import subprocess
+import time
+import urllib.error
+import urllib.request
+from concurrent.futures import ThreadPoolExecutor
+
+ADMIN = "the admin's token for this script"
+STUDIES = int(os.environ.get("STUDIES", 1000))
+
+
+def call(token, path, body=None, status=200):
+    request = urllib.request.Request(
+        os.environ["URL"] + path,
+        data=None if body is None else json.dumps(body, indent=2).encode(),
+        headers={"authorization": f"Bearer {token}", "content-type": "application/json"},
+    )
+    began = time.monotonic()
+    try:
+        reply = urllib.request.urlopen(request, timeout=150)
+    except urllib.error.HTTPError as refusal:
+        reply = refusal
+    with reply:
+        text = reply.read()
+    if (seconds := time.monotonic() - began) > 0.5:
+        print(f"{path} took {seconds:.1f} s", flush=True)
+    assert reply.status == status, (path, reply.status, text[:300])
+    return json.loads(text)
+
+
+def wait_until_up():
+    for _ in range(300):
+        try:
+            return urllib.request.urlopen(os.environ["URL"] + "/healthz", timeout=5).close()
+        except OSError:
+            time.sleep(0.1)
+    raise AssertionError("the server didn't start")
+
+
+def add(token, path, **fields):
+    return call(token, path, {"name": "é" * 200, **fields}, 201)["id"]
+
+
+def add_account(role):
+    return call(ADMIN, f"/accounts/{add(ADMIN, '/accounts', role=role)}/token", {}, 201)["token"]
+
+
+def all_pages(token, path):
+    page = call(token, path)
+    yield from page["items"]
+    while page.get("next"):
+        page = call(token, f"{path}?after={page['next']}")
+        yield from page["items"]
+
+
+def flat_rates(rate, years=1000):
+    return [{"year": year, "rate": rate} for year in range(years)]
+
+
+def largest_library(ann, rex):
+    """Each study has 100 sets, which each have the same 100 tables of 1,000 rates."""
+    original = flat_rates(-999999.999999999)
+    tables = [add(ann, "/tables", rates=original) for _ in range(100)]
+    sets = [add(ann, "/sets", tables=tables) for _ in range(100)]
+    signed, *drafts = [add(ann, "/studies", sets=sets) for _ in range(STUDIES)]
+    call(ann, "/tables", {"name": "over", "rates": flat_rates(0, 1001)}, 400)
+    call(ann, "/sets", {"name": "over", "tables": tables + [0]}, 400)
+    call(ann, "/studies", {"name": "over", "sets": sets + [0]}, 400)
+    call(rex, f"/studies/{signed}/sign-off", {"revision": 1})
+
+    split = call(ann, f"/tables/{tables[0]}/edits", {"studies": drafts, "rates": flat_rates(0.5)})
+    assert split["outcome"] == "copied" and len(split["copied_sets"]) == 100
+    copy = split["table"]
+    again = call(ann, f"/tables/{copy}/edits", {"studies": drafts, "rates": flat_rates(0.25)})
+    assert again["outcome"] == "edited_in_place"
+
+    def yielded(study):
+        return [table["rates"] for table in all_pages(rex, f"/studies/{study}/rates")]
+
+    assert yielded(signed) == [original] * 100
+    assert yielded(drafts[-1]) == [original] * 99 + [flat_rates(0.25)]
+    assert [study["id"] for study in all_pages(rex, f"/tables/{copy}/studies")] == drafts
+    for path, count in [("/tables", 101), ("/sets", 200), ("/studies", STUDIES)]:
+        assert len(list(all_pages(rex, path))) == count
+
+
+def edits_at_once(ann, rex):
+    """Twelve studies each leave one table at once, so all but the last need a copy."""
+    table = add(ann, "/tables", rates=flat_rates(0, 1))
+    base = add(ann, "/sets", tables=[table])
+    studies = [add(ann, "/studies", sets=[base]) for _ in range(12)]
+
+    def leave(study):
+        body = {"studies": [study], "rates": flat_rates(study, 1)}
+        return call(ann, f"/tables/{table}/edits", body)["outcome"]
+
+    with ThreadPoolExecutor(len(studies)) as pool:
+        assert sorted(pool.map(leave, studies)) == ["copied"] * 11 + ["edited_in_place"]
+    for study in studies:
+        [only] = all_pages(rex, f"/studies/{study}/rates")
+        assert only["rates"] == flat_rates(study, 1)
+
+
+with open("server.log", "w") as log:
+    settings = {**os.environ, "ADMIN_TOKEN": ADMIN}
+    server = subprocess.Popen([os.environ["PROGRAM"]], env=settings, stderr=log)
+try:
+    wait_until_up()
+    analyst, reviewer = add_account("analyst"), add_account("reviewer")
+    largest_library(analyst, reviewer)
+    edits_at_once(analyst, reviewer)
+finally:
+    server.terminate()
+    server.wait()
+    with open("server.log") as log:
+        print("".join(line for line in log if "audit:" not in line))

@@ -13,7 +13,9 @@ import ./rate_tables { RateTable }
 import ./rates { Rates }
 
 pub fn add_routes(edit router: http.Router<Text>) {
-  router.change("POST /tables/:id/edits", edit_table)
+  // A large edit can't be sent in parts, since each part would get a copy of its own.
+  patient = http.Options { time_limit: 5m, cpu: 2s }
+  router.with(patient, group => group.change("POST /tables/:id/edits", edit_table))
 }
 
 type Chosen = Set<StudyId> where not it.is_empty(), "must name a study"

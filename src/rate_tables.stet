@@ -23,6 +23,7 @@ pub RateTable is Row
 data NewTable is Json { name: Name, rates: Rates }
 
 fn add_table(analyst: Analyst, edit tx: Tx, new: NewTable) -> Created<RateTable> {
+  // allow(slow-guard): the years are checked again just once, and there are at most 1,000.
   by_year = json.AsText<Rates>(new.rates.sorted_by(entry => entry.year))
   Created(
     row.required(

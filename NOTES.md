@@ -14,3 +14,11 @@
 4. Chosen studies that shared a table before the edit still share one afterward.
 5. I never sign off rates that changed after I read them.
 6. Only analysts build and edit, and only reviewers sign off.
+
+## Other rules
+- Names needn't be unique, and a copy keeps its original's name. Ids may have gaps.
+- Tables are never merged, even if an edit makes a copy equal to its original again.
+- An id or a year that's listed twice in a request gets 400.
+- A sign-off can't be undone. To carry on from a signed-off study, build a new one from its sets.
+- An edit that names a signed-off study is refused even if it would change no rate.
+- There's no quota on records, since every account belongs to the insurer's own staff.

@@ -69,8 +69,9 @@ pub Migrations is db.Schema {
         """,
     ),
 
-    // A signed-off study is frozen, along with each link and table that it reaches. The planner
-    // never asks for such a write, so these are for a mistake in the SQL, or in another program.
+    // A signed-off study is frozen, along with each link, set and table that it reaches. The
+    // planner never asks for such a write, so these are for a mistake in the SQL, or in another
+    // program.
     db_rules.on_update("signed_study_is_final", "study", "old.signed_at is null"),
     db_rules.on_delete("signed_study_is_kept", "study", "old.signed_at is null"),
     db_rules.on_insert(
@@ -123,6 +124,38 @@ pub Migrations is db.Schema {
     ),
     db_rules.on_update(
       "signed_table_is_final",
+      "rate_table",
+      """
+        not exists (
+          select 1 from set_table
+            join study_set on study_set.set_id = set_table.set_id
+            join study on study.id = study_set.study_id
+          where set_table.table_id = old.id and study.signed_at is not null)
+        """,
+    ),
+    db_rules.on_update(
+      "signed_set_is_final",
+      "assumption_set",
+      """
+        not exists (
+          select 1 from study_set join study on study.id = study_set.study_id
+          where study_set.set_id = old.id and study.signed_at is not null)
+        """,
+    ),
+
+    // A foreign key isn't enough, since it lets one statement delete a row and add another with
+    // the same id.
+    db_rules.on_delete(
+      "signed_set_is_kept",
+      "assumption_set",
+      """
+        not exists (
+          select 1 from study_set join study on study.id = study_set.study_id
+          where study_set.set_id = old.id and study.signed_at is not null)
+        """,
+    ),
+    db_rules.on_delete(
+      "signed_table_is_kept",
       "rate_table",
       """
         not exists (

@@ -1,7 +1,9 @@
 import sql
-import server/scenarios
+import server/scenarios { TestClient }
 import server/test_db
-import ./helpers { add_account, add_set, add_study, add_table, rates_of, sign, with_server }
+import ./helpers {
+  add_account, add_set, add_study, add_table, rates_of, sign, whole_library, with_server,
+}
 
 with scenarios
 
@@ -14,12 +16,17 @@ fn refusal_of(statement: Sql) -> Text? {
   none
 }
 
+// Study 1, which has set 1 and table 1, is signed off. Study 2 has set 2 and table 2.
+fn add_signed_and_draft(ann: TestClient) {
+  for _ in 0..2 { _ = add_study(ann, [add_set(ann, [add_table(ann)])]) }
+  expect sign(add_account("rex", :reviewer), 1).status() == 200
+}
+
 test "the database itself refuses any write that would change a signed-off study" {
   with_server(() => {
-    // Study 1, which has set 1 and table 1, is signed off. Study 2 has set 2 and table 2.
     ann = add_account("ann", :analyst)
-    for _ in 0..2 { _ = add_study(ann, [add_set(ann, [add_table(ann)])]) }
-    expect sign(add_account("rex", :reviewer), 1).status() == 200
+    add_signed_and_draft(ann)
+    before = whole_library(ann)
 
     attempts: List<(Sql, Text)> = [
       ("update study set signed_at = null, signed_by = null", "signed_study_is_final"),
@@ -33,10 +40,52 @@ test "the database itself refuses any write that would change a signed-off study
       ("update set_table set set_id = 1 where set_id = 2", "signed_set_swaps_no_table"),
       ("update rate_table set rates = '[]' where id = 1", "signed_table_is_final"),
       ("with links as (delete from study_set) delete from study", "signed_study_is_kept"),
+      ("update study set name = 'other' where id = 1", "signed_study_is_final"),
+      ("update assumption_set set name = 'other' where id = 1", "signed_set_is_final"),
+      ("update assumption_set set copied_from = 2 where id = 1", "signed_set_is_final"),
+      ("update rate_table set name = 'other' where id = 1", "signed_table_is_final"),
+      ("update rate_table set copied_from = 2 where id = 1", "signed_table_is_final"),
+      (
+        """
+          with gone as (delete from assumption_set where id = 1 returning id)
+          insert into assumption_set (id, name) select id, 'other' from gone
+          """,
+        "signed_set_is_kept",
+      ),
+      (
+        """
+          with gone as (delete from rate_table where id = 1 returning id, name)
+          insert into rate_table (id, name, rates) select id, name, '[]' from gone
+          """,
+        "signed_table_is_kept",
+      ),
     ]
     for (statement, rule) in attempts { expect refusal_of(statement) == rule }
 
+    // A table that has rules can't be truncated at all, so no one rule is named.
+    expect refusal_of("truncate study_set") == "other"
+    expect refusal_of("truncate set_table") == "other"
+    expect whole_library(ann) == before
+
     expect refusal_of("update rate_table set name = 'draft' where id = 2") is none
     expect rates_of(ann, 1) == "lapse 0.1 0.2"
+  })
+}
+
+test "the database accepts writes to what only a draft study reaches" {
+  with_server(() => {
+    add_signed_and_draft(add_account("ann", :analyst))
+    writes: List<Sql> = [
+      "update study set name = 'other' where id = 2",
+      "update assumption_set set name = 'other', copied_from = 1 where id = 2",
+      "insert into study_set values (2, 1)",
+      "insert into set_table values (2, 1)",
+      "delete from set_table where set_id = 2",
+      "delete from study_set where study_id = 2",
+      "delete from rate_table where id = 2",
+      "delete from assumption_set where id = 2",
+      "delete from study where id = 2",
+    ]
+    for statement in writes { expect refusal_of(statement) is none }
   })
 }

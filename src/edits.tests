@@ -1,13 +1,10 @@
-import server/scenarios { TestClient }
+import server/scenarios
 import ./helpers {
-  add_account, add_set, add_study, add_table, ids_at, rates_of, set_rate, sign, with_server,
+  add_account, add_set, add_study, add_table, ids_at, rates_of, set_rate, sign, whole_library,
+  with_server,
 }
 
 with scenarios
-
-fn whole_library(client: TestClient) -> List<Text> {
-  ["/tables", "/sets", "/studies"].map(path => copy client.get(path).body)
-}
 
 test "an edit for every study that uses a table copies nothing, even if an unused set holds it" {
   with_server(() => {

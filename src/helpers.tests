@@ -67,3 +67,7 @@ pub fn ids_at(client: TestClient, path: Str) -> List<Int> {
   page = client.get(path)
   List.filled_by(page.int_at("items.size"), i => page.int_at("items.{i}.id"))
 }
+
+pub fn whole_library(client: TestClient) -> List<Text> {
+  ["/tables", "/sets", "/studies"].map(path => copy client.get(path).body)
+}

@@ -1,8 +1,9 @@
 import server/scenarios
 import ./helpers {
-  add_account, add_set, add_study, add_table, ids_at, rates_of, set_rate, sign, whole_library,
-  with_server,
+  add_account, add_set, add_study, add_table, ids_at, rates_of, refusal_in, set_rate, set_rates,
+  sign, whole_library, with_server,
 }
+import ./rates { YearRate }
 
 with scenarios
 
@@ -66,6 +67,34 @@ test "an edit that's refused, or that changes no rate, leaves the library as it 
     body = `{"studies":[1],"rates":[{"year":1,"rate":0.5},{"year":3,"rate":0.5}]}`
     expect ann.post("/tables/{lapse}/edits", body).text_at("code") == "unknown_year"
     expect whole_library(ann) == before
+  })
+}
+
+test "a refusal names the study or the year at fault, wherever the request lists it" {
+  with_server(() => {
+    (ann, rex) = (add_account("ann", :analyst), add_account("rex", :reviewer))
+    lapse = add_table(ann)
+    base = add_set(ann, [lapse])
+
+    // Studies 1 to 4 use the table, and 5 doesn't. Study 1 is signed off too, but is never chosen.
+    for _ in 1..=4 { _ = add_study(ann, [base]) }
+    _ = add_study(ann, [add_set(ann, [add_table(ann)])])
+    for study in [1, 3] { expect sign(rex, study).status() == 200 }
+
+    for studies in [[3, 2, 4], [2, 3, 4], [2, 4, 3]] {
+      expect refusal_in(set_rate(ann, lapse, studies)) == "409 signed_off: study 3 is signed off"
+    }
+
+    for studies in [[5, 2, 4], [2, 5, 4], [2, 4, 5]] {
+      expect refusal_in(set_rate(ann, lapse, studies))
+        == "409 table_not_used: study 5 doesn't use this table"
+    }
+
+    for years in [[7, 1, 2], [1, 7, 2], [1, 2, 7]] {
+      changes = years.map(year => YearRate { year, rate: 0.5 })
+      expect refusal_in(set_rates(ann, lapse, [2], changes))
+        == "422 unknown_year: the table has no year 7"
+    }
   })
 }
 

@@ -45,10 +45,18 @@ pub fn sign(reviewer: TestClient, study: Int, revision: Int = 1) -> Reply {
   reviewer.post("/studies/{study}/sign-off", json.object().put("revision", revision).finish())
 }
 
+pub fn set_rates(analyst: TestClient, table_id: Int, studies: [Int], changes: [YearRate]) -> Reply {
+  body = json.object().put("studies", studies).put("rates", changes).finish()
+  analyst.post("/tables/{table_id}/edits", body)
+}
+
 // Sets the rate for year 1.
 pub fn set_rate(analyst: TestClient, table_id: Int, studies: [Int], rate: Rate = 0.5) -> Reply {
-  body = json.object().put("studies", studies).put("rates", [YearRate { year: 1, rate }]).finish()
-  analyst.post("/tables/{table_id}/edits", body)
+  set_rates(analyst, table_id, studies, [YearRate { year: 1, rate }])
+}
+
+pub fn refusal_in(reply: Reply) -> Text {
+  "{reply.status()} {reply.text_at("code")}: {reply.text_at("error")}"
 }
 
 // Returns all that a study yields, as each table's name and its rates, in order of name.

@@ -46,19 +46,30 @@ spec fn must_change(target: SharedTable, wanted: Edit) -> Bool {
 }
 
 spec fn is_allowed(target: SharedTable, wanted: Edit) -> Bool {
-  (every change in wanted.changes {
-    any entry in target.rates { entry.year == change.year }
-  })
+  (every change in wanted.changes { rates.has_year(target.rates, change.year) })
     and (every study in wanted.chosen {
       any use in target.usage { use.study == study }
     })
     and every use in target.usage { not (use.is_signed and wanted.chosen.has(use.study)) }
 }
 
+// The reason names a study or a year that the edit asked for, and what it says of that is so.
+spec fn is_true_of(reason: Refusal, target: SharedTable, wanted: Edit) -> Bool {
+  match reason {
+    :unknown_year(year) =>
+      rates.has_year(wanted.changes, year) and not rates.has_year(target.rates, year)
+    :signed_off(study) => wanted.chosen.has(study)
+      and any use in target.usage { use.study == study and use.is_signed }
+    :table_not_used(study) => wanted.chosen.has(study)
+      and every use in target.usage { use.study != study }
+  }
+}
+
 // ## Making one
 
 fn refusal(target: SharedTable, wanted: Edit) -> Refusal? {
   claim (result is none) == is_allowed(target, wanted)
+  claim if result is some(reason) { is_true_of(reason, target, wanted) }
 
   users = Set.of(target.usage.map(use => use.study))
   for study in wanted.chosen {
@@ -74,6 +85,7 @@ fn refusal(target: SharedTable, wanted: Edit) -> Refusal? {
 
 pub fn plan_edit(target: SharedTable, wanted: Edit) -> Plan {
   claim succeeds == is_allowed(target, wanted)
+  claim if fails reason { is_true_of(reason, target, wanted) }
 
   // A chosen study gets the change through each of its sets, and any other study through none.
   claim if succeeds {

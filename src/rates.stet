@@ -22,6 +22,10 @@ fn has_distinct_years(rates: [YearRate]) -> Bool {
   true
 }
 
+pub spec fn has_year(rates: [YearRate], year: Year) -> Bool {
+  any entry in rates { entry.year == year }
+}
+
 // Returns a year that `changes` has and the table doesn't.
 pub fn unknown_year(current: Rates, changes: Rates) -> Year? {
   (try changes.first_where(change => not current.any(entry => entry.year == change.year))).year

@@ -11,12 +11,13 @@ test "an edit for every study that uses a table copies nothing, even if an unuse
   with_server(() => {
     ann = add_account("ann", :analyst)
     lapse = add_table(ann)
-    (base, _) = (add_set(ann, [lapse]), add_set(ann, [lapse]))
+    (base, spare) = (add_set(ann, [lapse]), add_set(ann, [lapse]))
     both = [add_study(ann, [base]), add_study(ann, [base])]
     expect set_rate(ann, lapse, both).body
       == `{"outcome":"edited_in_place","table":1,"copied_sets":[],"relinked_sets":[]}`
     for study in both { expect rates_of(ann, study) == "lapse 0.5 0.2" }
     expect ids_at(ann, "/tables") == [lapse] and ids_at(ann, "/sets").size == 2
+    expect rates_of(ann, add_study(ann, [spare])) == "lapse 0.5 0.2"
   })
 }
 
@@ -44,6 +45,21 @@ test "an edit for some studies copies the table once, and only the sets that oth
     expect ids_at(ann, "/tables/{lapse}/studies") == [outsider]
     expect ids_at(ann, "/tables/{mortality}/studies") == [term, annuity, outsider]
     expect set_rate(ann, 3, [term, annuity], 0.6).text_at("outcome") == "edited_in_place"
+  })
+}
+
+test "a set that no study uses keeps the original when its table is copied" {
+  with_server(() => {
+    ann = add_account("ann", :analyst)
+    lapse = add_table(ann)
+    (spare, base) = (add_set(ann, [lapse], "spare"), add_set(ann, [lapse]))
+    chosen = add_study(ann, [base])
+    _ = add_study(ann, [each(base, add_set(ann, [lapse]))])  // So base is copied, or relinked.
+    before = ann.get("/sets/{spare}")
+
+    expect set_rate(ann, lapse, [chosen]).text_at("outcome") == "copied"
+    expect ann.get("/sets/{spare}").body == before.body
+    expect rates_of(ann, add_study(ann, [spare])) == "lapse 0.1 0.2"
   })
 }
 

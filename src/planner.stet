@@ -45,6 +45,14 @@ spec fn must_change(target: SharedTable, wanted: Edit) -> Bool {
   any change in wanted.changes { not target.rates.has(change) }
 }
 
+spec fn is_used_inside(target: SharedTable, wanted: Edit, set: SetId) -> Bool {
+  any use in target.usage { use.set == set and wanted.chosen.has(use.study) }
+}
+
+spec fn is_used_outside(target: SharedTable, wanted: Edit, set: SetId) -> Bool {
+  any use in target.usage { use.set == set and not wanted.chosen.has(use.study) }
+}
+
 spec fn is_allowed(target: SharedTable, wanted: Edit) -> Bool {
   (every change in wanted.changes { rates.has_year(target.rates, change.year) })
     and (every study in wanted.chosen {
@@ -125,8 +133,16 @@ pub fn plan_edit(target: SharedTable, wanted: Edit) -> Plan {
   claim if succeeds and result is :split(split) {
     every set: SetId {
       split.copied_sets.has(set)
-        == ((any use in target.usage { use.set == set and wanted.chosen.has(use.study) })
-          and any use in target.usage { use.set == set and not wanted.chosen.has(use.study) })
+        == (is_used_inside(target, wanted, set) and is_used_outside(target, wanted, set))
+    }
+  }
+
+  // A set is relinked just when it has studies, and all of them are chosen. So one that no study
+  // uses keeps the original.
+  claim if succeeds and result is :split(split) {
+    every set: SetId {
+      split.relinked_sets.has(set)
+        == (is_used_inside(target, wanted, set) and not is_used_outside(target, wanted, set))
     }
   }
 

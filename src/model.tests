@@ -1,16 +1,18 @@
 // Runs generated histories on the real server, and judges each edit by the spec's words, from what
 // the API shows before and after it. This calls none of the server's own code.
 import json { Json }
-import server/scenarios { TestClient }
-import ./helpers { add_account, add_set, add_study, add_table, ids_at, set_rate, sign, with_server }
-import ./rates { Rate }
+import server/scenarios { Reply, TestClient }
+import ./helpers {
+  add_account, add_set, add_study, ids_at, refusal_in, set_rates, sign, with_server,
+}
+import ./rates { Rate, Year, YearRate }
 
 with scenarios
 
-data SeenEntry { year: Int, rate: Rate }
-data SeenTable is Json { id: Int, name: Text, copied_from: Int?, rates: List<SeenEntry> }
+data SeenTable is Json { id: Int, name: Text, copied_from: Int?, rates: List<YearRate> }
 data SeenSet is Json { id: Int, name: Text, copied_from: Int?, tables: List<Int> }
-data SeenStudy is Json { id: Int, sets: List<Int>, revision: Int, signed_by: Int? }
+data SeenStudy is Json { id: Int, name: Text, sets: List<Int>, revision: Int, signed_by: Int? }
+data SeenCopy is Json { id: Int, copied_from: Int? }
 data Library { tables: List<SeenTable>, sets: List<SeenSet>, studies: List<SeenStudy> }
 
 fn items_at<T: Json + Owned>(client: TestClient, path: Str) -> List<T> {
@@ -50,24 +52,62 @@ fn Route.describe(self) -> Text {
   "{@study} {@set.name} {@rate_table.name} {@rate_table.rates}"
 }
 
-fn check_edit(ann: TestClient, before: Library, target: SeenTable, chosen: [Int], rate: Rate) {
-  users = before.users_of(target.id)
-  reply = set_rate(ann, target.id, chosen, rate)
+// ## Judging an edit
+
+data Request { target: SeenTable, chosen: List<Int>, changes: List<YearRate> }
+
+// Returns each refusal that would be true. If there are several, the server may give any of them.
+fn Request.faults(self, library: Library) -> List<Text> {
+  users = library.users_of(@target.id)
+  strangers = @chosen.filter(id => not users.has(id))
+  signed = library.studies.filter(study => @chosen.has(study.id) and study.signed_by is not none)
+  strays = @changes.filter(change => not @target.rates.any(entry => entry.year == change.year))
+  strangers.map(id => "409 table_not_used: study {id} doesn't use this table")
+    + signed.map(study => "409 signed_off: study {study.id} is signed off")
+    + strays.map(change => "422 unknown_year: the table has no year {change.year}")
+}
+
+fn Request.new_rates(self) -> List<YearRate> {
+  var by_year = Map.of(@target.rates, entry => (entry.year, entry))
+  for change in @changes { by_year[change.year] = change }
+  by_year.values()
+}
+
+fn check_edit(ann: TestClient, before: Library, request: Request) {
+  reply = set_rates(ann, request.target.id, request.chosen, request.changes)
   after = look(ann)
 
-  is_refused = chosen.any(id => not users.has(id))
-    or before.studies.any(study => chosen.has(study.id) and study.signed_by is not none)
-  expect reply.status() == if is_refused { 409 } else { 200 }
-  if is_refused or target.rates[0].rate == rate {
+  faults = request.faults(before)
+  if not faults.is_empty() {
+    expect faults.has(refusal_in(reply))
     expect after == before
     return
   }
 
-  // The change reaches the chosen studies, and nothing else differs.
+  expect reply.status() == 200
+  if request.new_rates() == request.target.rates {
+    expect reply.text_at("outcome") == "unchanged" and reply.int_at("table") == request.target.id
+    expect after == before
+    return
+  }
+
+  check_reach(before, request, after)
+  check_copies(before, request, after, reply)
+
+  // The chosen studies still share the edited table, and every other table keeps its studies.
+  expect ids_at(ann, "/tables/{reply.int_at("table")}/studies") == request.chosen.sorted()
+  for other in before.tables {
+    expect other.id == request.target.id or after.users_of(other.id) == before.users_of(other.id)
+  }
+}
+
+// The change reaches the chosen studies, and nothing else differs.
+fn check_reach(before: Library, request: Request, after: Library) {
+  chosen = request.chosen
   var expected = before.routes()
   for edit route in expected {
-    if chosen.has(route.study) and route.rate_table.id == target.id {
-      route.rate_table.rates[0].rate = rate
+    if chosen.has(route.study) and route.rate_table.id == request.target.id {
+      route.rate_table.rates = request.new_rates()
     }
   }
 
@@ -75,26 +115,63 @@ fn check_edit(ann: TestClient, before: Library, target: SeenTable, chosen: [Int]
   expect after.routes().filter(route => not chosen.has(route.study))
     == expected.filter(route => not chosen.has(route.study))
   for at, study in before.studies {
-    expect after.studies[at].revision == study.revision + if chosen.has(study.id) { 1 } else { 0 }
-  }
-
-  // A record is copied only when it must change and some study outside the edit still uses it.
-  expect after.tables[before.tables.size..].map(added => added.copied_from)
-    == if users.size > chosen.size { [some(target.id)] } else { List<Int?>() }
-  contested = before.sets.filter(set => {
-    holders = before.studies.filter(study => study.sets.has(set.id))
-    set.tables.has(target.id) and 0 < holders.count(study => chosen.has(study.id)) < holders.size
-  })
-
-  expect after.sets[before.sets.size..].map(added => added.copied_from)
-    == contested.map(set => some(set.id))
-
-  // The chosen studies still share the edited table, and every other table keeps its studies.
-  expect ids_at(ann, "/tables/{reply.int_at("table")}/studies") == chosen.sorted()
-  for other in before.tables {
-    expect other.id == target.id or after.users_of(other.id) == before.users_of(other.id)
+    now = after.studies[at]
+    if chosen.has(study.id) {
+      expect now == SeenStudy { ..study, sets: now.sets, revision: study.revision + 1 }
+    } else {
+      expect now == study
+    }
   }
 }
+
+// A record is copied only when it must change and some study outside the edit still uses it. This
+// also looks at the sets and tables that no study uses.
+fn check_copies(before: Library, request: Request, after: Library, reply: Reply) {
+  (target, chosen) = (request.target.id, request.chosen)
+  is_copied = before.users_of(target).size > chosen.size
+  expect reply.text_at("outcome") == if is_copied { "copied" } else { "edited_in_place" }
+  expect after.tables[before.tables.size..].map(added => added.copied_from)
+    == if is_copied { [some(target)] } else { List<Int?>() }
+  for at, seen in before.tables {
+    if is_copied or seen.id != target { expect after.tables[at] == seen }
+  }
+
+  var contested = List<Int?>(), relinked = List<Int>()
+  for at, set in before.sets {
+    holders = before.studies.filter(study => study.sets.has(set.id))
+    inside = holders.count(study => chosen.has(study.id))
+    must_change = is_copied and set.tables.has(target) and inside > 0
+    if must_change and inside == holders.size {
+      relinked.push(set.id)
+      tables = set.tables.filter(id => id != target) + [reply.int_at("table")]
+      expect after.sets[at] == SeenSet { ..set, tables }
+    } else {
+      if must_change { contested.push(set.id) }
+      expect after.sets[at] == set
+    }
+  }
+
+  copies =
+    after.sets[before.sets.size..].map(set => SeenCopy { id: set.id, copied_from: set.copied_from })
+  expect copies.map(added => added.copied_from) == contested
+  expect reply.json_at("copied_sets") == json.encode(copies)
+  expect reply.json_at("relinked_sets") == json.encode(relinked)
+}
+
+// The two lists that reviewers rely on agree with the links.
+fn check_lists(rex: TestClient) {
+  library = look(rex)
+  for seen in library.tables {
+    expect ids_at(rex, "/tables/{seen.id}/studies") == library.users_of(seen.id)
+  }
+
+  for study in library.studies {
+    expect items_at<SeenTable>(rex, "/studies/{study.id}/rates")
+      == library.tables.filter(seen => library.users_of(seen.id).has(study.id))
+  }
+}
+
+// ## Generating a history
 
 // Picks at least one of `ids`, by the bits of `choice`.
 fn some_of(ids: [Int], choice: u8) -> List<Int> {
@@ -106,15 +183,49 @@ fn some_of(ids: [Int], choice: u8) -> List<Int> {
   if picked.is_empty() { copy ids } else { picked }
 }
 
-table NewRate | rate: Rate {
-  high        | 0.9
-  low         | 0.05
-  original    | 0.1
+fn first_rate(year: Year) -> Rate {
+  if year == 1 { 0.1 } else if year == 2 { 0.2 } else { 0.3 }
+}
+
+fn add_table(ann: TestClient, name: Str, years: [Year; 3]) -> Int {
+  entries = years.map(year => YearRate { year, rate: first_rate(year) })
+  ann.post("/tables", json.object().put("name", name).put("rates", entries).finish()).int_at("id")
+}
+
+type NewRate = high | low | original | same
+
+// An edit, in terms that fit any library. Each of a table's three years has its own new rate.
+data Choice { which: u8, who: u8, years: u8, rates: [NewRate; 3], is_reversed: Bool }
+
+fn Choice.target(self, library: Library) -> SeenTable {
+  library.tables[Int(@which) % library.tables.size]
+}
+
+fn Choice.request(self, target: SeenTable, studies: [Int]) -> Request {
+  var changes = some_of([0, 1, 2], @years).map(at => {
+    entry = target.rates[at]
+    rate: Rate = match @rates[at] {
+      :high => 0.9
+      :low => -0.000000001
+      :original => first_rate(entry.year)
+      :same => entry.rate
+    }
+
+    YearRate { year: entry.year, rate }
+  })
+
+  var chosen = some_of(studies, @who)
+  if @is_reversed {
+    changes.reverse()
+    chosen.reverse()
+  }
+
+  Request { target, chosen, changes }
 }
 
 type Action =
-  | edit_for_drafts(u8, u8, NewRate)
-  | edit_for_anyone(u8, u8, NewRate)
+  | edit_for_drafts(Choice)
+  | edit_for_anyone(Choice, has_stray_year: Bool)
   | new_set(u8)
   | new_study(u8)
   | sign_off(u8)
@@ -122,29 +233,29 @@ type Action =
 test "any history of edits keeps the spec's rules" (first_studies: [u8; 4], actions: [Action; 10]) {
   with_server(() => {
     (ann, rex) = (add_account("ann", :analyst), add_account("rex", :reviewer))
-    (lapse, death) = (add_table(ann), add_table(ann, "death"))
+    (lapse, death) = (add_table(ann, "lapse", [0, 1, 2]), add_table(ann, "death", [1, 2, 9999]))
     sets = [
       add_set(ann, [lapse], "a"),
       add_set(ann, [lapse, death], "b"),
       add_set(ann, [death], "c"),
     ]
     for choice in first_studies { _ = add_study(ann, some_of(sets, choice)) }
+    _ = add_set(ann, [lapse, death], "unused at first")
 
     var rates_at_signing = Map<Int, Text>()
     for step, action in actions {
       library = look(ann)
       match action {
-        :edit_for_drafts(which, who, new) => {
-          target = library.tables[Int(which) % library.tables.size]
+        :edit_for_drafts(choice) => {
+          target = choice.target(library)
           drafts = library.users_of(target.id).filter(id => not rates_at_signing.has(id))
-          if not drafts.is_empty() {
-            check_edit(ann, library, target, some_of(drafts, who), new.rate)
-          }
+          if not drafts.is_empty() { check_edit(ann, library, choice.request(target, drafts)) }
         }
-        :edit_for_anyone(which, who, new) => {
-          target = library.tables[Int(which) % library.tables.size]
-          chosen = some_of(library.studies.map(study => study.id), who)
-          check_edit(ann, library, target, chosen, new.rate)
+        :edit_for_anyone(choice, has_stray_year) => {
+          everyone = library.studies.map(study => study.id)
+          var request = choice.request(choice.target(library), everyone)
+          if has_stray_year { request.changes.insert(1, YearRate { year: 7, rate: 0.5 }) }
+          check_edit(ann, library, request)
         }
         :new_set(choice) =>
           _ = add_set(ann, some_of(library.tables.map(seen => seen.id), choice), "set {step}")
@@ -154,13 +265,21 @@ test "any history of edits keeps the spec's rules" (first_studies: [u8; 4], acti
           is_signed = rates_at_signing.has(study.id)
           if not is_signed {
             rates_at_signing[study.id] = rex.get("/studies/{study.id}/rates").body
+            for earlier in 1..study.revision {
+              expect sign(rex, study.id, earlier).text_at("code") == "stale_revision"
+            }
           }
 
           expect sign(rex, study.id, study.revision).status() == if is_signed { 409 } else { 200 }
+          for seen in items_at<SeenStudy>(rex, "/studies") {
+            expect (seen.signed_by is not none) == rates_at_signing.has(seen.id)
+          }
         }
       }
 
       for id, signed in rates_at_signing { expect rex.get("/studies/{id}/rates").body == signed }
     }
+
+    check_lists(rex)
   })
 }

@@ -48,7 +48,7 @@ fn edit_table(analyst: Analyst, edit tx: Tx, id: TableId, new: NewEdit) -> Edite
 fn load(edit tx: Tx, id: TableId) -> SharedTable {
   found = error.found(tx.find<RateTable>(access.rate_tables(), id))
   usage = tx.all<Use>("""
-    select study.id as study, set_id as set, study.signed_at is not null as is_signed
+    select study.id as study, set_id as set, revision, study.signed_at is not null as is_signed
     from {access.set_tables()}
       join {access.study_sets()} using (set_id)
       join {access.studies()} on study.id = study_set.study_id

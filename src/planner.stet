@@ -5,7 +5,7 @@ import ./access { SetId, StudyId }
 import ./rates { Rates, Year }
 
 // One way in which a study reaches the table. It has one for each of its sets that holds the table.
-pub data Use { study: StudyId, set: SetId, is_signed: Bool }
+pub data Use { study: StudyId, set: SetId, revision: Int, is_signed: Bool }
 pub Use is Row
 
 // The table that's being edited, with all of its uses.
@@ -45,11 +45,11 @@ spec fn must_change(target: SharedTable, wanted: Edit) -> Bool {
   any change in wanted.changes { not target.rates.has(change) }
 }
 
-spec fn is_used_inside(target: SharedTable, wanted: Edit, set: SetId) -> Bool {
+pub spec fn is_used_inside(target: SharedTable, wanted: Edit, set: SetId) -> Bool {
   any use in target.usage { use.set == set and wanted.chosen.has(use.study) }
 }
 
-spec fn is_used_outside(target: SharedTable, wanted: Edit, set: SetId) -> Bool {
+pub spec fn is_used_outside(target: SharedTable, wanted: Edit, set: SetId) -> Bool {
   any use in target.usage { use.set == set and not wanted.chosen.has(use.study) }
 }
 

@@ -15,7 +15,7 @@ fn plan_for(
   rate: Rate = 0.5,
 ) -> Plan {
   usage = links.map(((study, set)) => {
-    Use { study: StudyId(study), set: SetId(set), is_signed: signed == study }
+    Use { study: StudyId(study), set: SetId(set), revision: 1, is_signed: signed == study }
   })
 
   plan_edit(

@@ -143,27 +143,18 @@ pub Migrations is db.Schema {
         """,
     ),
 
-    // A foreign key isn't enough, since it lets one statement delete a row and add another with
-    // the same id.
+    // A foreign key keeps a linked set or table from being deleted, unless the same statement adds
+    // another with its id. These needn't ask who has signed, and each rule that reads study_set
+    // slows an edit that moves many links.
     db_rules.on_delete(
-      "signed_set_is_kept",
+      "set_is_not_replaced",
       "assumption_set",
-      """
-        not exists (
-          select 1 from study_set join study on study.id = study_set.study_id
-          where study_set.set_id = old.id and study.signed_at is not null)
-        """,
+      "not exists (select 1 from assumption_set where id = old.id)",
     ),
     db_rules.on_delete(
-      "signed_table_is_kept",
+      "table_is_not_replaced",
       "rate_table",
-      """
-        not exists (
-          select 1 from set_table
-            join study_set on study_set.set_id = set_table.set_id
-            join study on study.id = study_set.study_id
-          where set_table.table_id = old.id and study.signed_at is not null)
-        """,
+      "not exists (select 1 from rate_table where id = old.id)",
     ),
   ]
 }

@@ -45,19 +45,21 @@ test "the database itself refuses any write that would change a signed-off study
       ("update assumption_set set copied_from = 2 where id = 1", "signed_set_is_final"),
       ("update rate_table set name = 'other' where id = 1", "signed_table_is_final"),
       ("update rate_table set copied_from = 2 where id = 1", "signed_table_is_final"),
+      ("delete from assumption_set where id = 1", "foreign_key"),
+      ("delete from rate_table where id = 1", "foreign_key"),
       (
         """
           with gone as (delete from assumption_set where id = 1 returning id)
           insert into assumption_set (id, name) select id, 'other' from gone
           """,
-        "signed_set_is_kept",
+        "set_is_not_replaced",
       ),
       (
         """
           with gone as (delete from rate_table where id = 1 returning id, name)
           insert into rate_table (id, name, rates) select id, name, '[]' from gone
           """,
-        "signed_table_is_kept",
+        "table_is_not_replaced",
       ),
     ]
     for (statement, rule) in attempts { expect refusal_of(statement) == rule }

@@ -1,9 +1,10 @@
 // The route that changes a table's rates for chosen studies. It finds who uses the table, has
-// planner.stet decide what to copy, and carries that out, all in one transaction.
+// planner.stet decide what to copy, carries that out, and has stored.stet check the rows that were
+// saved, all in one transaction.
 import error
 import json { Json }
 import sql { Row }
-import server/db { Tx }
+import server/db { Db, Tx }
 import server/http
 import server/row
 import server/verbs { Verbs }
@@ -11,6 +12,7 @@ import ./access { Analyst, SetId, StudyId, TableId }
 import ./planner { Edit, Refusal, SharedTable, Split, Use }
 import ./rate_tables { RateTable }
 import ./rates { Rates }
+import ./stored { Holder, Saved, Stored }
 
 pub fn add_routes(edit router: http.Router<Text>) {
   // A large edit can't be sent in parts, since each part would get a copy of its own.
@@ -32,9 +34,33 @@ data Edited is Json {
 }
 
 fn edit_table(analyst: Analyst, edit tx: Tx, id: TableId, new: NewEdit) -> Edited {
+  // An edit only succeeds if the rows that it read back keep the rules, for what was asked.
+  claim if succeeds and result.outcome is not :unchanged {
+    any load(_, loaded) returned shared {
+      any stored.is_as_planned(before, _, saved) returned true {
+        loaded == id
+          and before.shared == shared
+          and (last read_back returned found and identical(found, saved))
+          and stored.keeps_rules(before, Edit { chosen: new.studies, changes: new.rates }, saved)
+      }
+    }
+  }
+
+  // Nothing is written after that.
+  claim before Db.write { not read_back called }
+
+  // It only says that nothing changed if the table already has those rates.
+  claim if succeeds and result.outcome is :unchanged {
+    Db.write never called and any load(_, loaded) returned shared {
+      loaded == id and every change in new.rates { shared.rates.has(change) }
+    }
+  }
+
   target = load(edit tx, id)
   wanted = Edit { chosen: new.studies, changes: new.rates }
   plan = planner.plan_edit(target, wanted) catch refusal { fail explain(refusal) }
+  touched = plan.touched_sets()
+  before = Stored { shared: target, holders: load_holders(edit tx, id, touched) }
   edited = match plan {
     :unchanged => return Edited { outcome: :unchanged, table: id }
     :in_place(new_rates) => save_in_place(analyst, edit tx, id, new_rates)
@@ -42,20 +68,72 @@ fn edit_table(analyst: Analyst, edit tx: Tx, id: TableId, new: NewEdit) -> Edite
   }
 
   tx.execute("update {analyst.studies()} set revision = revision + 1 where id = any({new.studies})")
+
+  saved = read_back(edit tx, id, touched, edited)
+  if not stored.is_as_planned(before, plan, saved) {
+    fail error.other("the rows that an edit saved aren't the ones that it planned")
+  }
+
+  proof stored.planned_rows_keep_rules(before, wanted, plan, saved)
   edited
 }
 
+data SetUsers is Row { set: SetId, studies: List<StudyId> }
+data StudyState is Row { id: StudyId, revision: Int, is_signed: Bool }
+
+// A join would send a row for each link, which takes several times as long on a widely shared
+// table.
 fn load(edit tx: Tx, id: TableId) -> SharedTable {
   found = error.found(tx.find<RateTable>(access.rate_tables(), id))
-  usage = tx.all<Use>("""
-    select study.id as study, set_id as set, revision, study.signed_at is not null as is_signed
+  sets = tx.all<SetUsers>("""
+    select set_id as set,
+      array(select study_id from {access.study_sets()}
+            where study_set.set_id = set_table.set_id order by study_id) as studies
     from {access.set_tables()}
-      join {access.study_sets()} using (set_id)
-      join {access.studies()} on study.id = study_set.study_id
-    where set_table.table_id = {id}
-    order by set_id, study.id
+    where table_id = {id}
+    order by set_id
     """)
+
+  var ids = Set<StudyId>()
+  for users in sets { ids.extend(users.studies) }
+  states = tx.all<StudyState>("""
+    select id, revision, signed_at is not null as is_signed from {access.studies()}
+    where id = any({ids})
+    """)
+  state_of = Map.of(states, state => (state.id, state))
+
+  usage = sets.flat_map(users => users.studies.map(study => {
+    state = state_of.get(study) else panic("a foreign key keeps each link's study")
+    Use { study, set: users.set, revision: state.revision, is_signed: state.is_signed }
+  }))
+
   SharedTable { rates: found.rates.value, usage }
+}
+
+fn load_holders(edit tx: Tx, id: TableId, touched: [SetId]) -> List<Holder> {
+  tx.all<Holder>("""
+    select holder.set_id as set,
+      array(select other.table_id from {access.set_tables()} other
+            where holder.set_id = any({touched})
+              and other.set_id = holder.set_id and other.table_id <> {id}
+            order by other.table_id) as other_tables
+    from {access.set_tables()} holder
+    where holder.table_id = {id}
+    order by holder.set_id
+    """)
+}
+
+fn load_stored(edit tx: Tx, id: TableId, touched: [SetId]) -> Stored {
+  Stored { shared: load(edit tx, id), holders: load_holders(edit tx, id, touched) }
+}
+
+fn read_back(edit tx: Tx, id: TableId, touched: [SetId], edited: Edited) -> Saved {
+  sets = touched + edited.copied_sets.map(set => set.id)
+  Saved {
+    original: load_stored(edit tx, id, sets),
+    table_copy: if edited.table == id { none } else { load_stored(edit tx, edited.table, sets) },
+    set_copies: Map.of(edited.copied_sets, set => (set.copied_from, set.id)),
+  }
 }
 
 fn explain(refusal: Refusal) -> error.Error {

@@ -1,4 +1,5 @@
-import server/scenarios
+import server/scenarios { TestClient, checkpoint }
+import server/test_db
 import ./helpers {
   add_account, add_set, add_study, add_table, ids_at, rates_of, refusal_in, set_rate, set_rates,
   sign, whole_library, with_server,
@@ -124,5 +125,73 @@ test "a reviewer can't sign for rates that changed after they read them" {
     expect sign(rex, changed).text_at("code") == "stale_revision"
     expect sign(rex, changed, revision: 2).status() == 200
     expect sign(rex, untouched).status() == 200
+  })
+}
+
+// These make the database quietly do something other than what a statement asks, as a mistake in
+// the SQL would. Each acts only while its name is in the table `slip`.
+const slips: Sql = """
+  create table slip (name text);
+  create function slip() returns trigger language plpgsql as $$ begin
+    if not exists (select 1 from slip where slip.name = tg_name) then return new; end if;
+    case tg_name
+      when 'copies_old_rates' then new.rates := (select rates from rate_table where id = 1);
+      when 'edits_original_too' then update rate_table set rates = new.rates where id = 1;
+      when 'relinks_unused_set' then update set_table set table_id = new.id where set_id = 3;
+      when 'moves_outsider' then update study_set set set_id = new.id where study_id = 2;
+      when 'keeps_old_rates' then new.rates := old.rates;
+      else return null;
+    end case;
+    return new;
+  end $$;
+  create trigger copies_old_rates before insert on rate_table for each row execute function slip();
+  create trigger edits_original_too after insert on rate_table for each row execute function slip();
+  create trigger relinks_unused_set after insert on rate_table for each row execute function slip();
+  create trigger moves_outsider after insert on assumption_set for each row execute function slip();
+  create trigger skips_move before update on study_set for each row execute function slip();
+  create trigger skips_relink before update on set_table for each row execute function slip();
+  create trigger skips_revision before update on study for each row execute function slip();
+  create trigger keeps_old_rates before update on rate_table for each row execute function slip();
+  create trigger skips_other_table before insert on set_table for each row when (new.table_id = 2)
+    execute function slip()
+  """
+
+fn set_slip(name: Str) {
+  with db.Pool = db.new_pool(), db.Db = test_db.of_scene() {
+    _ = db.execute("with earlier as (delete from slip) insert into slip values ({name})")
+  }
+}
+
+fn expect_rollback(ann: TestClient, table_id: Int, studies: [Int]) {
+  since = checkpoint()
+  expect set_rate(ann, table_id, studies).status() == 500
+  expect since.was_logged("aren't the ones that it planned")
+}
+
+test "an edit whose rows don't come out as planned is rolled back" {
+  with_server(inserts: [slips], () => {
+    ann = add_account("ann", :analyst)
+    (lapse, mortality) = (add_table(ann), add_table(ann, "mortality"))
+    (common, ours) = (add_set(ann, [lapse, mortality]), add_set(ann, [lapse]))
+    _ = add_set(ann, [lapse], "unused")
+    (term, annuity) = (add_study(ann, [common, ours]), add_study(ann, [common]))
+    before = whole_library(ann)
+
+    for slip in [
+      "copies_old_rates", "edits_original_too", "relinks_unused_set", "moves_outsider",
+      "skips_move", "skips_relink", "skips_revision", "skips_other_table",
+    ] {
+      set_slip(slip)
+      expect_rollback(ann, lapse, [term])
+    }
+
+    for slip in ["keeps_old_rates", "skips_revision"] {
+      set_slip(slip)
+      expect_rollback(ann, lapse, [term, annuity])
+    }
+
+    expect whole_library(ann) == before
+    set_slip("none")
+    expect set_rate(ann, lapse, [term]).text_at("outcome") == "copied"
   })
 }

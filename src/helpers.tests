@@ -1,5 +1,6 @@
 // What the scenes share. Each runs the real server beside an empty database.
 import json
+import sql
 import server/db { Schema }
 import server/scenarios { Reply, TestClient, as_user }
 import server/test_db
@@ -11,8 +12,14 @@ import ./rates { Rate, YearRate }
 
 const admin_token: Str = "the admin's token for tests"
 
-pub fn with_server(scene: fn()) {
-  test_db.run(main.main, database.Migrations.steps, settings: ["ADMIN_TOKEN={admin_token}"], scene)
+pub fn with_server(inserts: [Sql] = [], scene: fn()) {
+  test_db.run(
+    main.main,
+    database.Migrations.steps,
+    settings: ["ADMIN_TOKEN={admin_token}"],
+    inserts: inserts,
+    scene,
+  )
 }
 
 fn with_token(name: Str, token: Str) -> TestClient {

@@ -25,6 +25,11 @@ pub data Split {
   moved_studies: Set<StudyId>,  // These swap each copied set that they use for its copy.
 }
 
+pub fn Plan.touched_sets(self) -> List<SetId> {
+  :split(split) = self else return []
+  split.relinked_sets.union(split.copied_sets).keys()
+}
+
 // ## What a plan means
 
 spec fn reaches_copy(plan: Plan, use: Use) -> Bool {

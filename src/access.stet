@@ -44,6 +44,8 @@ pub check Analyst {}
 pub Analyst is verbs.Caller<Text> {
   checks = ["analyst"]
   fn admit(take by: SignedIn<Text>, _given: (), edit _tx: NoDatabase) -> Analyst {
+    claim succeeds == (by.role == Int(Role.analyst))
+
     if by.role != Int(Role.analyst) { fail error.forbidden("only an analyst may do that") }
     Analyst {}
   }
@@ -54,6 +56,8 @@ pub check Reviewer { pub account: Int }
 pub Reviewer is verbs.Caller<Text> {
   checks = ["reviewer"]
   fn admit(take by: SignedIn<Text>, _given: (), edit _tx: NoDatabase) -> Reviewer {
+    claim succeeds == (by.role == Int(Role.reviewer))
+
     if by.role != Int(Role.reviewer) { fail error.forbidden("only a reviewer may do that") }
     Reviewer { account: by.id.to_int() else panic("sign_in gives an account's number") }
   }

@@ -17,6 +17,18 @@ import ./assumption_sets
 import ./studies
 import ./edits
 
+// Only these write to the database. One that changes a study's rates has to raise its revision, so
+// have it check its rows as edit_table does.
+claim never uses Db.write except [
+  accounts.add_account,
+  accounts.replace_token,
+  rate_tables.add_table,
+  assumption_sets.add_set,
+  studies.add_study,
+  studies.sign_off,
+  edits.edit_table,
+]
+
 fn add_routes(edit router: http.Router<Text>) {
   accounts.add_routes(edit router)
   rate_tables.add_routes(edit router)

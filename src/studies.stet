@@ -3,7 +3,7 @@
 import error
 import json { Json }
 import sql { Row }
-import server/db { Page, Tx }
+import server/db { Db, Page, Tx }
 import server/http { Created, SignedIn }
 import server/row
 import server/verbs { Verbs }
@@ -40,6 +40,10 @@ fn studies_with_sets() -> sql.Rows<Study> {
     """
 }
 
+fn find_study(edit tx: Tx, id: StudyId) -> Study {
+  error.found(tx.find<Study>(studies_with_sets(), id))
+}
+
 type SetIds = Set<SetId> where 1 <= it.size <= 100
 data NewStudy is Json { name: Name, sets: SetIds }
 
@@ -73,7 +77,7 @@ fn show_study(_: SignedIn<Text>, id: StudyId) -> Study {
 
 // A table that's in several of the study's sets is listed once.
 fn list_rates(_: SignedIn<Text>, edit tx: Tx, id: StudyId, paging: Paging) -> Page<RateTable> {
-  study = error.found(tx.find<Study>(studies_with_sets(), id))
+  study = find_study(edit tx, id)
   used = access.rate_tables().where("""
     id in (select set_table.table_id from {access.set_tables()}
            where set_table.set_id = any({study.sets}))
@@ -85,7 +89,14 @@ fn list_rates(_: SignedIn<Text>, edit tx: Tx, id: StudyId, paging: Paging) -> Pa
 data SignOff is Json { revision: Int }
 
 fn sign_off(reviewer: Reviewer, edit tx: Tx, id: StudyId, seen: SignOff) -> Study {
-  study = error.found(tx.find<Study>(studies_with_sets(), id))
+  // It only writes once it has found the study unsigned, and at the reviewer's revision.
+  claim before Db.write {
+    last find_study(_, id) returned found
+      and found.signed_at is none
+      and found.revision == seen.revision
+  }
+
+  study = find_study(edit tx, id)
   if study.signed_at is not none {
     fail error.conflict("the study is already signed off", code: "signed_off")
   }

@@ -1,5 +1,5 @@
 import server/scenarios
-import ./helpers { add_account, add_set, add_table, ids_at, sign, with_server }
+import ./helpers { add_account, add_set, add_table, ids_at, rates_of, set_rate, sign, with_server }
 
 with scenarios
 
@@ -33,6 +33,22 @@ test "a study with an unknown set, or with none, isn't saved" {
     expect unknown.status() == 422 and unknown.text_at("error") == "there's no set 99"
     expect ann.post("/studies", `{"name":"term","sets":[]}`).status() == 400
     expect ids_at(ann, "/studies").is_empty()
+  })
+}
+
+test "a sign-off leaves the other studies as drafts, and a new study can carry on from its sets" {
+  with_server(() => {
+    (ann, rex) = (add_account("ann", :analyst), add_account("rex", :reviewer))
+    lapse = add_table(ann)
+    base = add_set(ann, [lapse])
+    (draft, signed) = (helpers.add_study(ann, [base]), helpers.add_study(ann, [base]))
+    expect sign(rex, signed).status() == 200
+
+    next = helpers.add_study(ann, [base])
+    expect set_rate(ann, lapse, [draft, next]).text_at("outcome") == "copied"
+    expect [draft, signed, next].map(study => rates_of(rex, study))
+      == ["lapse 0.5 0.2", "lapse 0.1 0.2", "lapse 0.5 0.2"]
+    expect set_rate(ann, lapse, [signed], 0.1).text_at("code") == "signed_off"
   })
 }
 

@@ -1,4 +1,5 @@
-import server/scenarios { anonymous }
+import server/scenarios { anonymous, checkpoint }
+import server/two_worlds
 import ./helpers { admin, with_server }
 
 with scenarios
@@ -22,4 +23,37 @@ test "a new token ends the last one" {
     expect admin().post("/accounts/2/token", "").status() == 201
     expect ada.post("/accounts", body).status() == 401
   })
+}
+
+test "a token never reaches the log or the database, even with an idempotency key" {
+  with_server(() => {
+    _ = helpers.add_account("ann", :analyst)
+    since = checkpoint()
+    retrying = admin().with_header("idempotency-key", "one token")
+    token = retrying.post("/accounts/2/token", "").text_at("token")
+    _ = helpers.add_table(helpers.with_token("ann", token))
+    for secret in [token, helpers.admin_token] { expect since.places_reached(secret).is_empty() }
+
+    for wrong in [token[1..], "{token}a", helpers.admin_token[1..]] {
+      expect helpers.with_token("eve", wrong).get("/tables").status() == 401
+    }
+  })
+}
+
+test "nobody else's replies depend on a reviewer's token" {
+  two_worlds.run(
+    scene => with_server(scene),
+    worlds => {
+      (ann, rex) = (helpers.add_account("ann", :analyst), helpers.add_account("rex", :reviewer))
+      study = helpers.add_study(ann, [helpers.add_set(ann, [helpers.add_table(ann)])])
+      expect helpers.sign(rex, study).status() == 200
+      _ = worlds.secretly(
+        owner: rex,  // He can tell, since his last token ends.
+        outsiders: [ann, anonymous()],
+        () => admin().post("/accounts/3/token", ""),
+      )
+      expect helpers.set_rate(ann, 1, [study]).text_at("code") == "signed_off"
+      expect helpers.set_rate(ann, 1, [helpers.add_study(ann, [1])]).status() == 200
+    },
+  )
 }

@@ -10,7 +10,7 @@ import ./main
 import ./rate_tables { RateTable }
 import ./rates { Rate, YearRate }
 
-const admin_token: Str = "the admin's token for tests"
+pub const admin_token: Str = "the admin's token for tests"
 
 pub fn with_server(inserts: [Sql] = [], scene: fn()) {
   test_db.run(
@@ -22,7 +22,7 @@ pub fn with_server(inserts: [Sql] = [], scene: fn()) {
   )
 }
 
-fn with_token(name: Str, token: Str) -> TestClient {
+pub fn with_token(name: Str, token: Str) -> TestClient {
   as_user(name).with_header("authorization", "Bearer {token}")
 }
 

@@ -81,16 +81,15 @@ fn edit_table(analyst: Analyst, edit tx: Tx, id: TableId, new: NewEdit) -> Edite
 data SetUsers is Row { set: SetId, studies: List<StudyId> }
 data StudyState is Row { id: StudyId, revision: Int, is_signed: Bool }
 
-// A join would send a row for each link, which takes several times as long on a widely shared
-// table.
+// Lists the uses in order of set, and then of study. Reading a row for each link would take about
+// twice as long on a widely shared table.
 fn load(edit tx: Tx, id: TableId) -> SharedTable {
   found = error.found(tx.find<RateTable>(access.rate_tables(), id))
   sets = tx.all<SetUsers>("""
-    select set_id as set,
-      array(select study_id from {access.study_sets()}
-            where study_set.set_id = set_table.set_id order by study_id) as studies
-    from {access.set_tables()}
+    select set_id as set, array_agg(study_id) as studies
+    from {access.set_tables()} join {access.study_sets()} using (set_id)
     where table_id = {id}
+    group by set_id
     order by set_id
     """)
 
@@ -102,7 +101,7 @@ fn load(edit tx: Tx, id: TableId) -> SharedTable {
     """)
   state_of = Map.of(states, state => (state.id, state))
 
-  usage = sets.flat_map(users => users.studies.map(study => {
+  usage = sets.flat_map(users => users.studies.sorted_by(study => study.value).map(study => {
     state = state_of.get(study) else panic("a foreign key keeps each link's study")
     Use { study, set: users.set, revision: state.revision, is_signed: state.is_signed }
   }))

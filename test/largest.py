@@ -87,6 +87,22 @@ def largest_library(ann, rex):
         assert len(list(all_pages(rex, path))) == count
 
 
+def more_than_a_page(ann, rex):
+    """A table is in 250 sets, each with its own study, and the last study has 151 tables."""
+    table, *others = [add(ann, "/tables", rates=flat_rates(0, 3)) for _ in range(151)]
+    sets = [add(ann, "/sets", tables=[table]) for _ in range(250)]
+    extras = [add(ann, "/sets", tables=half) for half in (others[:75], others[75:])]
+    chosen = [add(ann, "/studies", sets=[own]) for own in sets[:-1]]
+    outsider = add(ann, "/studies", sets=[sets[-1], *extras])
+
+    body = {"studies": chosen, "rates": [{"year": 2, "rate": 0.5}]}
+    split = call(ann, f"/tables/{table}/edits", body)
+    assert split["relinked_sets"] == sets[:-1] and split["copied_sets"] == []
+    assert [study["id"] for study in all_pages(rex, f"/tables/{split['table']}/studies")] == chosen
+    yielded = [(item["id"], item["rates"]) for item in all_pages(rex, f"/studies/{outsider}/rates")]
+    assert yielded == [(kept, flat_rates(0, 3)) for kept in [table, *others]]
+
+
 def edits_at_once(ann, rex):
     """Twelve studies each leave one table at once, so all but the last need a copy."""
     table = add(ann, "/tables", rates=flat_rates(0, 1))
@@ -111,6 +127,7 @@ try:
     wait_until_up()
     analyst, reviewer = add_account("analyst"), add_account("reviewer")
     largest_library(analyst, reviewer)
+    more_than_a_page(analyst, reviewer)
     edits_at_once(analyst, reviewer)
 finally:
     server.terminate()

@@ -186,4 +186,12 @@ pub proof fn no_plan_copies_less(target: SharedTable, wanted: Edit, other: Plan)
   claim if (plan_edit(target, wanted) catch _ { Plan.unchanged }) is :split(ours) {
     other is :split(theirs) and theirs.copied_sets.has_all(ours.copied_sets)
   }
+
+  // Some rates change and some don't, which only a split can do.
+  if (plan_edit(target, wanted) catch _ { Plan.unchanged }) is :split(_) {
+    prove wanted.chosen.has(wanted.chosen.keys()[0])
+    prove any use in target.usage { wanted.chosen.has(use.study) }
+    prove any use in target.usage { not wanted.chosen.has(use.study) }
+    prove other is :split(_)
+  }
 }

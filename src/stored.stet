@@ -72,7 +72,7 @@ spec fn copies_least(before: Stored, wanted: Edit, saved: Saved) -> Bool {
 }
 
 // A chosen study's set, or its copy, has the edited table beside the same others. A set that
-// another study uses, or that none does, is as it was.
+// another study uses, or that none does, still holds the original.
 spec fn keeps_sets_whole(before: Stored, wanted: Edit, saved: Saved) -> Bool {
   every holder in before.holders {
     is_inside = planner.is_used_inside(before.shared, wanted, holder.set)

@@ -45,13 +45,15 @@ test "nobody else's replies depend on a reviewer's token" {
     scene => with_server(scene),
     worlds => {
       (ann, rex) = (helpers.add_account("ann", :analyst), helpers.add_account("rex", :reviewer))
+      ria = helpers.add_account("ria", :reviewer)
       study = helpers.add_study(ann, [helpers.add_set(ann, [helpers.add_table(ann)])])
       expect helpers.sign(rex, study).status() == 200
       _ = worlds.secretly(
         owner: rex,  // He can tell, since his last token ends.
-        outsiders: [ann, anonymous()],
+        outsiders: [ann, ria, anonymous()],
         () => admin().post("/accounts/3/token", ""),
       )
+      expect helpers.sign(ria, study).text_at("code") == "signed_off"
       expect helpers.set_rate(ann, 1, [study]).text_at("code") == "signed_off"
       expect helpers.set_rate(ann, 1, [helpers.add_study(ann, [1])]).status() == 200
     },

@@ -21,4 +21,5 @@
 - An id or a year that's listed twice in a request gets 400.
 - A sign-off can't be undone. To carry on from a signed-off study, build a new one from its sets.
 - An edit that names a signed-off study is refused even if it would change no rate.
+- If an edit could be refused for several reasons, it's given one of them.
 - There's no quota on records, since every account belongs to the insurer's own staff.

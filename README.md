@@ -65,11 +65,37 @@ A refusal has an `error`, and changes nothing. These also have a `code`: `signed
 
 - Each chosen study gets the changed rates, and keeps the table's other rates. Every other study, including each that's signed off, keeps the same table with the same rates.
 - The table, or a set, is copied just when it must change and a study outside the edit uses it. No other choice of what to copy and relink changes just the chosen studies with fewer copies.
+- When the table is copied, a set is relinked just if it has studies and all of them are chosen. So a set that no study uses is left alone.
 - The chosen studies still share one table.
-- It's refused just when it names a signed-off study, a study that doesn't use the table, or a year that the table lacks.
+- It's refused just when it names a signed-off study, a study that doesn't use the table, or a year that the table lacks. The reason names a study or a year from the request, and is true of it.
 
-**Checked by the database** at every commit: no row that a signed-off study reaches is added, changed or deleted.
+**Checked on every edit.** A proof can't see what a SQL statement does. So an edit reads back the table, its copy, and the sets and studies that reach them. If those aren't what the plan means, it's rolled back and gets 500. It's proved that no edit skips this check or writes after it, and that an `unchanged` edit writes nothing (src/edits.stet). It's also proved that in any rows which pass (src/stored.stet):
 
-**Only tested:** the SQL that finds who uses a table and carries the plan out, and so that other tables are left alone; the revision check at sign-off; the roles; and that races, crashes and retries keep the rules. src/model.tests judges generated histories of edits by the spec's words.
+- The chosen studies, and no others, share one table that has the change, and each has a new revision. None still reaches the old rates.
+- Every other study that used the table reaches it through the same sets, with the same rates and revision.
+- The edit made a copy of the table, or of a set, just where a chosen study and another both used it.
+- A set that's relinked or copied keeps its other tables, and a set that no study uses still holds the original.
 
-An edit's time grows with the links that it moves. Moving 1,000 studies to 100 copied sets each took 5 s, and 10,000 studies took 55 s. One that passes five minutes is rolled back.
+Those proofs stop at the queries that read the rows, and at the edit's own list of the copies that it made. The check doesn't look at other tables' rates, at names, or at sets that hold neither the table nor its copy.
+
+**Proved** of the other routes:
+
+- A sign-off writes only after it has found the study unsigned, and at the revision that the reviewer sent.
+- The test for an analyst, or for a reviewer, admits just the callers with that role. The compiler checks that only the seven `POST` handlers write to the service's tables.
+
+**Checked by the database** at every commit, whichever program writes: a signed-off study, its sets, its tables and the links between them can't be changed, deleted or replaced, and it gains no link. That leaves out the signer's account, and an original that's only named in a `copied_from`. Someone who may alter the schema can remove these rules.
+
+**Only tested:**
+
+- The queries that find who uses a table, and the lists that the `GET` routes give.
+- That a valid edit passes its check, and leaves the rest of the library alone.
+- That a reply says what was done, and a refusal's words give the plan's reason.
+- That a sign-off saves its signature, on just that study.
+- Which role each route asks for, whose a token is, and that tokens stay out of the log, the database and others' replies.
+- That races, crashes and retries keep the rules.
+
+src/model.tests judges generated histories of edits, to any of a table's rates, by the spec's words.
+
+## Speed
+
+An edit's time grows with the links that it moves. Moving 1,000 studies to 100 copied sets each took 6 s, and 10,000 studies took about 70 s. One that passes five minutes is rolled back.

@@ -144,6 +144,7 @@ pub proof fn planned_rows_keep_rules(before: Stored, wanted: Edit, plan: Plan, s
   claim keeps_rules(before, wanted, saved)
 
   if plan is :split(split) {
+    // The links that move to the copy are just the chosen studies'.
     prove every use in before.shared.usage { is_moved(split, use) == wanted.chosen.has(use.study) }
     prove every use in before.shared.usage { not (use.is_signed and wanted.chosen.has(use.study)) }
     prove every set: SetId { saved.set_copies.has(set) == split.copied_sets.has(set) }
@@ -152,6 +153,7 @@ pub proof fn planned_rows_keep_rules(before: Stored, wanted: Edit, plan: Plan, s
     prove copies_least(before, wanted, saved)
     prove keeps_sets_whole(before, wanted, saved)
   } else {
+    // An edit is only made in place if every study that uses the table is chosen.
     prove every use in before.shared.usage { wanted.chosen.has(use.study) and not use.is_signed }
     prove reaches_chosen(before, wanted, saved)
     prove keeps_them_apart(wanted, saved)

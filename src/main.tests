@@ -1,6 +1,6 @@
 // Scenes about the whole server: callers who act at once, faults, and who may call each route.
 import tasks
-import server/scenarios { anonymous, kill, start }
+import server/scenarios { anonymous, kill, set_peer, start }
 import ./helpers {
   add_account, add_set, add_study, add_table, ids_at, rates_of, set_rate, sign, with_server,
 }
@@ -127,5 +127,27 @@ test "only analysts build and edit, only reviewers sign off, and strangers read 
       expect anonymous().get(path).status() == 401
       expect clients.all(client => client.get(path).status() == 200)
     }
+  })
+}
+
+test "a slow edit is made, though others keep building and signing studies" {
+  with_server(() => {
+    (ann, rex) = (add_account("ann", :analyst), add_account("rex", :reviewer))
+    lapse = add_table(ann)
+    base = add_set(ann, [lapse])
+    (chosen, _) = (add_study(ann, [base]), add_study(ann, [base]))
+    unrelated = add_set(ann, [add_table(ann, "mortality")])
+
+    set_peer("sql", :slow(300ms))  // So the edit takes some seconds, as a large one does.
+    (edited, _) = tasks.all(
+      () => set_rate(ann.with_timeout(10m), lapse, [chosen]),
+      () => {
+        for _ in 0..40 {
+          expect sign(rex, add_study(ann, [unrelated])).status() == 200
+        }
+      },
+    )
+    expect edited.status() == 200
+    expect rates_of(rex, chosen) == "lapse 0.5 0.2"
   })
 }

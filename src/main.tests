@@ -1,6 +1,6 @@
 // Scenes about the whole server: callers who act at once, faults, and who may call each route.
 import tasks
-import server/scenarios { anonymous, kill, set_peer, start }
+import server/scenarios { Reply, TestClient, anonymous, kill, set_peer, start }
 import ./helpers {
   add_account, add_set, add_study, add_table, ids_at, rates_of, set_rate, sign, with_server,
 }
@@ -149,5 +149,61 @@ test "a slow edit is made, though others keep building and signing studies" {
     )
     expect edited.status() == 200
     expect rates_of(rex, chosen) == "lapse 0.5 0.2"
+  })
+}
+
+type Chore = new_table | new_set | new_study | sign_off | small_edit
+
+// Table `id` has to be in the set with that id, which the study with that id uses.
+fn Chore.run(self, ann: TestClient, rex: TestClient, id: Int) {
+  reply = match self {
+    :new_table => ann.post("/tables", `{"name":"new","rates":[{"year":1,"rate":0.1}]}`)
+    :new_set => ann.post("/sets", `{"name":"new","tables":[1]}`)
+    :new_study => ann.post("/studies", `{"name":"new","sets":[1]}`)
+    :sign_off => sign(rex, id)
+    :small_edit => set_rate(ann, id, [id])
+  }
+
+  expect reply.status() is 200 | 201
+}
+
+// Returns an analyst and a reviewer who wait as long as it takes. Each study has its own table.
+fn add_separate_studies(count: Int) -> (TestClient, TestClient) {
+  (ann, rex) = (add_account("ann", :analyst), add_account("rex", :reviewer))
+  for _ in 0..count { _ = add_study(ann, [add_set(ann, [add_table(ann)])]) }
+  (ann.with_timeout(10m), rex.with_timeout(10m))
+}
+
+test "no stream of other writes keeps a slow edit from being made" (
+  chores: [Chore; 30],
+  is_copied: Bool,
+) {
+  with_server(() => {
+    (ann, rex) = add_separate_studies(chores.size + 1)
+    if is_copied { _ = add_study(ann, [1]) }
+
+    set_peer("sql", :slow(300ms))
+    _ = tasks.all(
+      () => Chore.small_edit.run(ann, rex, 1),
+      () => {
+        for i, chore in chores { chore.run(ann, rex, i + 2) }
+      },
+    )
+  })
+}
+
+test "with more slow writes than connections, each is made, and reads don't wait for them" {
+  with_server(() => {
+    (ann, rex) = add_separate_studies(40)
+    set_peer("sql", :slow(500ms))  // Together they take a minute or two.
+    _ = tasks.all(
+      () => tasks.map_index(40, i => Chore.all[i % Chore.all.size].run(ann, rex, i + 1)),
+      () => {
+        _ = tasks.sleep(10s)
+        for path in ["/studies/1", "/studies/1/rates", "/tables/1/studies"] {
+          expect rex.with_timeout(5s).get(path).status() == 200
+        }
+      },
+    )
   })
 }

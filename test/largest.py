@@ -3,10 +3,12 @@
 import json
 import os
 import subprocess
+import threading
 import time
 import urllib.error
 import urllib.request
 from concurrent.futures import ThreadPoolExecutor
+from contextlib import contextmanager
 
 ADMIN = "the admin's token for this script"
 STUDIES = int(os.environ.get("STUDIES", 1000))
@@ -60,6 +62,26 @@ def flat_rates(rate, years=1000):
     return [{"year": year, "rate": rate} for year in range(years)]
 
 
+@contextmanager
+def colleagues_at_work(ann, rex):
+    """Meanwhile, others keep building and signing off studies that share nothing with the rest."""
+    own = add(ann, "/sets", tables=[add(ann, "/tables", rates=flat_rates(0, 1))])
+    studies, done = [], threading.Event()
+
+    def work():
+        while not done.wait(0.2):
+            studies.append(add(ann, "/studies", sets=[own]))
+            call(rex, f"/studies/{studies[-1]}/sign-off", {"revision": 1})
+
+    with ThreadPoolExecutor(1) as pool:
+        working = pool.submit(work)
+        try:
+            yield studies
+        finally:
+            done.set()
+        working.result()
+
+
 def largest_library(ann, rex):
     """Each study has 100 sets, which each have the same 100 tables of 1,000 rates."""
     original = flat_rates(-999999.999999999)
@@ -71,7 +93,9 @@ def largest_library(ann, rex):
     call(ann, "/studies", {"name": "over", "sets": sets + [0]}, 400)
     call(rex, f"/studies/{signed}/sign-off", {"revision": 1})
 
-    split = call(ann, f"/tables/{tables[0]}/edits", {"studies": drafts, "rates": flat_rates(0.5)})
+    with colleagues_at_work(ann, rex) as theirs:
+        body = {"studies": drafts, "rates": flat_rates(0.5)}
+        split = call(ann, f"/tables/{tables[0]}/edits", body)
     assert split["outcome"] == "copied" and len(split["copied_sets"]) == 100
     copy = split["table"]
     again = call(ann, f"/tables/{copy}/edits", {"studies": drafts, "rates": flat_rates(0.25)})
@@ -83,7 +107,7 @@ def largest_library(ann, rex):
     assert yielded(signed) == [original] * 100
     assert yielded(drafts[-1]) == [original] * 99 + [flat_rates(0.25)]
     assert [study["id"] for study in all_pages(rex, f"/tables/{copy}/studies")] == drafts
-    for path, count in [("/tables", 101), ("/sets", 200), ("/studies", STUDIES)]:
+    for path, count in [("/tables", 102), ("/sets", 201), ("/studies", STUDIES + len(theirs))]:
         assert len(list(all_pages(rex, path))) == count
 
 

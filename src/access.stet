@@ -6,10 +6,11 @@ import json { Json }
 import keys
 import sql { Row }
 import server/auth
+import server/db { Tx }
 import server/http { SignedIn, Staff }
 import server/row_ids { Id }
 import server/tables
-import server/verbs { NoDatabase }
+import server/verbs
 
 // ## Callers
 
@@ -39,14 +40,28 @@ pub fn sign_in(request: http.SignInRequest, admin_token: keys.Key) -> auth.SignI
   })
 }
 
+// Writes to the library take turns, across all copies of the server. So what a handler has read is
+// still true when it commits, and a long edit never has to start again.
+fn take_turn(edit tx: Tx) {
+  _ = tx.one<Int>("select 1 from pg_advisory_xact_lock(hashtext(current_schema()), 0)")
+}
+
+// A large edit can't be sent in parts, since each part would get a copy of its own. Any other write
+// may have to wait for one.
+pub const write_time_limit = 5m
+pub const patient = http.Options { time_limit: write_time_limit }
+
+// An Analyst or a Reviewer has the turn, until their transaction ends.
 pub check Analyst {}
 
 pub Analyst is verbs.Caller<Text> {
   checks = ["analyst"]
-  fn admit(take by: SignedIn<Text>, _given: (), edit _tx: NoDatabase) -> Analyst {
-    claim succeeds == (by.role == Int(Role.analyst))
+  fn admit(take by: SignedIn<Text>, _given: (), edit tx: Tx) -> Analyst {
+    claim (take_turn called) == (by.role == Int(Role.analyst))
+    claim succeeds == (take_turn returned _)
 
     if by.role != Int(Role.analyst) { fail error.forbidden("only an analyst may do that") }
+    take_turn(edit tx)
     Analyst {}
   }
 }
@@ -55,10 +70,12 @@ pub check Reviewer { pub account: Int }
 
 pub Reviewer is verbs.Caller<Text> {
   checks = ["reviewer"]
-  fn admit(take by: SignedIn<Text>, _given: (), edit _tx: NoDatabase) -> Reviewer {
-    claim succeeds == (by.role == Int(Role.reviewer))
+  fn admit(take by: SignedIn<Text>, _given: (), edit tx: Tx) -> Reviewer {
+    claim (take_turn called) == (by.role == Int(Role.reviewer))
+    claim succeeds == (take_turn returned _)
 
     if by.role != Int(Role.reviewer) { fail error.forbidden("only a reviewer may do that") }
+    take_turn(edit tx)
     Reviewer { account: by.id.to_int() else panic("sign_in gives an account's number") }
   }
 }

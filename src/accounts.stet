@@ -10,10 +10,12 @@ import ./access { Role }
 import ./inputs { Name }
 
 pub fn add_routes(edit router: http.Router<Text>) {
-  router.change("POST /accounts", add_account)
+  router.with(access.patient, group => {
+    group.change("POST /accounts", add_account)
 
-  // A token is never stored, so a retry can't be sent the same one. It gets a new one.
-  router.change("POST /accounts/:id/token", replace_token, key: :ignored)
+    // A token is never stored, so a retry can't be sent the same one. It gets a new one.
+    group.change("POST /accounts/:id/token", replace_token, key: :ignored)
+  })
 }
 
 data NewAccount is Json { name: Name, role: Role }

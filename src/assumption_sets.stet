@@ -10,7 +10,7 @@ import ./access { Analyst, SetId, TableId }
 import ./inputs { Name, Paging }
 
 pub fn add_routes(edit router: http.Router<Text>) {
-  router.change("POST /sets", add_set)
+  router.with(access.patient, group => group.change("POST /sets", add_set))
   router.read("GET /sets", list_sets)
   router.read("GET /sets/:id", show_set)
 }

@@ -15,9 +15,8 @@ import ./rates { Rates }
 import ./stored { Holder, Saved, Stored }
 
 pub fn add_routes(edit router: http.Router<Text>) {
-  // A large edit can't be sent in parts, since each part would get a copy of its own.
-  patient = http.Options { time_limit: 5m, cpu: 2s }
-  router.with(patient, group => group.change("POST /tables/:id/edits", edit_table))
+  heavy = http.Options { time_limit: access.write_time_limit, cpu: 2s }
+  router.with(heavy, group => group.change("POST /tables/:id/edits", edit_table))
 }
 
 type Chosen = Set<StudyId> where not it.is_empty(), "must name a study"

@@ -207,3 +207,24 @@ test "with more slow writes than connections, each is made, and reads don't wait
     )
   })
 }
+
+test "a client that sends its body slowly doesn't hold up other writes" {
+  with_server(() => {
+    (ann, rex) = add_separate_studies(2)
+    _ = tasks.all(
+      () => Chore.small_edit.run(ann.with_slow_body(40s), rex, 1),
+      () => {
+        _ = tasks.sleep(5s)
+        expect sign(rex.with_timeout(1s), 2).status() == 200
+      },
+    )
+  })
+}
+
+test "while the database is away, a read fails without a long wait" {
+  with_server(() => {
+    (ann, _) = add_separate_studies(1)
+    set_peer("sql", each(:down, :stall))
+    expect ann.with_timeout(40s).get("/studies/1/rates").status() == 503
+  })
+}

@@ -11,7 +11,7 @@ import ./inputs { Name, Paging }
 import ./rates { Rates }
 
 pub fn add_routes(edit router: http.Router<Text>) {
-  router.change("POST /tables", add_table)
+  router.with(access.patient, group => group.change("POST /tables", add_table))
   router.read("GET /tables", list_tables)
   router.read("GET /tables/:id", show_table)
 }

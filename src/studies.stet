@@ -12,12 +12,12 @@ import ./inputs { Name, Paging }
 import ./rate_tables { RateTable }
 
 pub fn add_routes(edit router: http.Router<Text>) {
-  router.change("POST /studies", add_study)
+  router.with(access.patient, group => group.change("POST /studies", add_study))
   router.read("GET /studies", list_studies)
   router.read("GET /studies/:id", show_study)
-  router.query("GET /studies/:id/rates", list_rates)
-  router.change("POST /studies/:id/sign-off", sign_off)
-  router.query("GET /tables/:id/studies", list_sharers)
+  router.read("GET /studies/:id/rates", list_rates)
+  router.with(access.patient, group => group.change("POST /studies/:id/sign-off", sign_off))
+  router.read("GET /tables/:id/studies", list_sharers)
 }
 
 data Study is Row {
@@ -76,13 +76,14 @@ fn show_study(_: SignedIn<Text>, id: StudyId) -> Study {
 }
 
 // A table that's in several of the study's sets is listed once.
-fn list_rates(_: SignedIn<Text>, edit tx: Tx, id: StudyId, paging: Paging) -> Page<RateTable> {
-  study = find_study(edit tx, id)
+fn list_rates(_: SignedIn<Text>, id: StudyId, paging: Paging) -> Page<RateTable> {
+  _ = error.found(db.one<StudyId>("select id from {access.studies()} where id = {id}"))
   used = access.rate_tables().where("""
-    id in (select set_table.table_id from {access.set_tables()}
-           where set_table.set_id = any({study.sets}))
+    id in (select set_table.table_id
+           from {access.study_sets()} join {access.set_tables()} using (set_id)
+           where study_set.study_id = {id})
     """)
-  tx.page<RateTable>(used, "id", paging.page())
+  db.page<RateTable>(used, "id", paging.page())
 }
 
 // The revision that the reviewer read, so that they can't sign for rates that they haven't seen.
@@ -112,12 +113,12 @@ fn sign_off(reviewer: Reviewer, edit tx: Tx, id: StudyId, seen: SignOff) -> Stud
   row.required(tx.find<Study>(studies_with_sets(), id))
 }
 
-fn list_sharers(_: SignedIn<Text>, edit tx: Tx, id: TableId, paging: Paging) -> Page<Study> {
-  _ = error.found(tx.one<TableId>("select id from {access.rate_tables()} where id = {id}"))
+fn list_sharers(_: SignedIn<Text>, id: TableId, paging: Paging) -> Page<Study> {
+  _ = error.found(db.one<TableId>("select id from {access.rate_tables()} where id = {id}"))
   sharers = studies_with_sets().where("""
     id in (select study_set.study_id
            from {access.study_sets()} join {access.set_tables()} using (set_id)
            where set_table.table_id = {id})
     """)
-  tx.page<Study>(sharers, "id", paging.page())
+  db.page<Study>(sharers, "id", paging.page())
 }

@@ -1,3 +1,4 @@
+import tasks
 import server/scenarios { anonymous, checkpoint }
 import server/two_worlds
 import ./helpers { admin, with_server }
@@ -58,4 +59,18 @@ test "nobody else's replies depend on a reviewer's token" {
       expect helpers.set_rate(ann, 1, [helpers.add_study(ann, [1])]).status() == 200
     },
   )
+}
+
+test "an admin can't get back in by finishing a request that they began with an old token" {
+  with_server(() => {
+    ada = helpers.add_account("ada", :admin)
+    (held, _) = tasks.all(
+      () => ada.with_slow_body(2s).post("/accounts/2/token", "\{ }"),
+      () => {
+        _ = tasks.sleep(1s)
+        expect admin().post("/accounts/2/token", "").status() == 201
+      },
+    )
+    expect held.status() == 401
+  })
 }

@@ -155,16 +155,18 @@ test "a slow edit is made, though others keep building and signing studies" {
 type Chore = new_table | new_set | new_study | sign_off | small_edit
 
 // Table `id` has to be in the set with that id, which the study with that id uses.
-fn Chore.run(self, ann: TestClient, rex: TestClient, id: Int) {
-  reply = match self {
+fn Chore.send(self, ann: TestClient, rex: TestClient, id: Int) -> Reply {
+  match self {
     :new_table => ann.post("/tables", `{"name":"new","rates":[{"year":1,"rate":0.1}]}`)
     :new_set => ann.post("/sets", `{"name":"new","tables":[1]}`)
     :new_study => ann.post("/studies", `{"name":"new","sets":[1]}`)
     :sign_off => sign(rex, id)
     :small_edit => set_rate(ann, id, [id])
   }
+}
 
-  expect reply.status() is 200 | 201
+fn Chore.run(self, ann: TestClient, rex: TestClient, id: Int) {
+  expect @send(ann, rex, id).status() is 200 | 201
 }
 
 // Returns an analyst and a reviewer who wait as long as it takes. Each study has its own table.
@@ -226,5 +228,50 @@ test "while the database is away, a read fails without a long wait" {
     (ann, _) = add_separate_studies(1)
     set_peer("sql", each(:down, :stall))
     expect ann.with_timeout(40s).get("/studies/1/rates").status() == 503
+  })
+}
+
+// Sends a request, and replaces the tokens of accounts 2 and 3 while it's under way.
+fn expect_shut_out(after: Duration, request: fn() -> Reply) {
+  (reply, _) = tasks.all(request, () => {
+    _ = tasks.sleep(after)
+    for id in [2, 3] {
+      expect helpers.admin().post("/accounts/{id}/token", "").status() == 201
+    }
+  })
+
+  expect reply.status() == 401
+}
+
+test "no write is made if its token is replaced while its body is on the way" {
+  with_server(() => {
+    (ann, rex) = add_separate_studies(1)
+    (chore, before) = (each(Chore.all), helpers.whole_library(ann))
+    expect_shut_out(1s, () => chore.send(ann.with_slow_body(2s), rex.with_slow_body(2s), 1))
+    expect helpers.whole_library(helpers.admin()) == before
+  })
+}
+
+test "no account is changed if its admin's token is replaced while the body is on the way" {
+  with_server(() => {
+    (ada, _) = (add_account("ada", :admin), add_account("ann", :analyst))
+    path = each("/accounts", "/accounts/2/token", "/accounts/3/token")
+    body = if path == "/accounts" { `{"name":"eve","role":"admin"}` } else { "\{ }" }
+    expect_shut_out(1s, () => ada.with_slow_body(2s).post(path, body))
+  })
+}
+
+test "no write is made if its token is replaced while it waits for its turn" {
+  with_server(() => {
+    (ann, rex) = add_separate_studies(5)
+    (amy, chore) = (add_account("amy", :analyst), each(Chore.all))
+    set_peer("sql", :slow(300ms))
+    _ = tasks.all(
+      () => tasks.map_index(4, i => Chore.small_edit.run(amy, rex, i + 2)),
+      () => {
+        _ = tasks.sleep(3s)
+        expect_shut_out(2s, () => chore.send(ann, rex, 1))
+      },
+    )
   })
 }

@@ -14,6 +14,7 @@
 4. Chosen studies that shared a table before the edit still share one afterward.
 5. I never sign off rates that changed after I read them.
 6. Only analysts build and edit, and only reviewers sign off.
+7. Once a token is replaced, no write begins with it, even one that was already sent.
 
 ## Other rules
 - Names needn't be unique, and a copy keeps its original's name. Ids may have gaps.
@@ -22,4 +23,5 @@
 - A sign-off can't be undone. To carry on from a signed-off study, build a new one from its sets.
 - An edit that names a signed-off study is refused even if it would change no rate.
 - If an edit could be refused for several reasons, it's given one of them.
+- A write that's already running when its token is replaced still finishes.
 - There's no quota on records, since every account belongs to the insurer's own staff.

@@ -81,7 +81,7 @@ Those proofs stop at the queries that read the rows, and at the edit's own list 
 **Proved** of the other routes:
 
 - A sign-off writes only after it has found the study unsigned, and at the revision that the reviewer sent.
-- The test for an analyst, or for a reviewer, admits just the callers with that role, and only once they've waited for their turn to write. The compiler checks that only the seven `POST` handlers write to the service's tables.
+- The test for an analyst, or for a reviewer, admits just the callers with that role. They, and admins, are only admitted after the step that waits for their turn to write and checks their token again. The compiler checks that only the seven `POST` handlers write to the service's tables.
 
 **Checked by the database** at every commit, whichever program writes: a signed-off study, its sets, its tables and the links between them can't be changed, deleted or replaced, and it gains no link. That leaves out the signer's account, and an original that's only named in a `copied_from`. Someone who may alter the schema can remove these rules.
 
@@ -91,7 +91,7 @@ Those proofs stop at the queries that read the rows, and at the edit's own list 
 - That a valid edit passes its check, and leaves the rest of the library alone.
 - That a reply says what was done, and a refusal's words give the plan's reason.
 - That a sign-off saves its signature, on just that study.
-- Which role each route asks for, whose a token is, and that tokens stay out of the log, the database and others' replies.
+- Which role each route asks for, whose a token is, that a replaced one is refused, and that tokens stay out of the log, the database and others' replies.
 - That writes really take turns, that a slow edit gets through beside other writes, and that races, crashes and retries keep the rules.
 
 src/model.tests judges generated histories of edits, to any of a table's rates, by the spec's words.

@@ -20,63 +20,96 @@ pub Role is Json
 pub Role is Row
 
 // The first migration adds this account.
-const admin_id: Str = "1"
+const first_admin = 1
+
+// The first admin's token is a setting. Every other is stored, as its hash.
+pub type User { account: Int, token_hash: [u8; 32]? }
+
+fn User.id(self) -> Text { "{@account}" }
 
 data TokenOwner is Row { id: Int, role: Role }
 
-// The first admin's token is a setting. Every other is stored, as its hash.
-pub fn sign_in(request: http.SignInRequest, admin_token: keys.Key) -> auth.SignIn<Text> {
+pub fn sign_in(request: http.SignInRequest, admin_token: keys.Key) -> auth.SignIn<User> {
   proof = auth.verify_key("ADMIN_TOKEN", request.bearer(), admin_token) catch e {
     return auth.key_unavailable(e)
   }
 
   if proof is not none {
-    return auth.by_proof_lookup(proof, _ => :found(copy admin_id, Int(Role.admin)))
+    user = User { account: first_admin, token_hash: none }
+    return auth.by_proof_lookup_with_id(proof, _ => :found(user, Int(Role.admin)), User.id)
   }
 
-  auth.by_hash(request.bearer(), hash => {
-    owner = Accounts.whole().find_by_token<TokenOwner>("token_hash", hash) else return :unknown
-    :found("{owner.id}", Int(owner.role))
-  })
+  auth.by_hash_with_id(request.bearer(), find_user, User.id)
 }
 
-// Writes to the library take turns, across all copies of the server. So what a handler has read is
-// still true when it commits, and a long edit never has to start again.
-fn take_turn(edit tx: Tx) {
-  _ = tx.one<Int>("select 1 from pg_advisory_xact_lock(hashtext(current_schema()), 0)")
+fn find_user(take hash: [u8; 32]) -> auth.LookupResult<User> {
+  owner = Accounts.whole().find_by_token<TokenOwner>("token_hash", hash) else return :unknown
+  :found(User { account: owner.id, token_hash: hash }, Int(owner.role))
 }
+
+// ## Writers
+// An Analyst, a Reviewer or an Admin has the turn to write, until their transaction ends.
 
 // A large edit can't be sent in parts, since each part would get a copy of its own. Any other write
 // may have to wait for one.
 pub const write_time_limit = 5m
 pub const patient = http.Options { time_limit: write_time_limit }
 
-// An Analyst or a Reviewer has the turn, until their transaction ends.
+// Accounts have their own, so that replacing a token needn't wait for its owner's edits.
+type Queue = library | accounts
+
+// Writes take turns, across all copies of the server. So what a handler has read is still true when
+// it commits, and a long edit never has to start again.
+fn take_turn(edit tx: Tx, by: SignedIn<User>, queue: Queue) {
+  _ = tx.one<Int>(
+    "select 1 from pg_advisory_xact_lock(hashtext(current_schema()), {Int(queue)}::int)"
+  )
+
+  // The token may have been replaced since the request arrived.
+  hash = by.id.token_hash else return
+  if tx.one<Int>("select id from {Accounts.readable(by.owner())} where token_hash = {hash}")
+      is none {
+    fail error.new(401, "that token has been replaced")
+  }
+}
+
 pub check Analyst {}
 
-pub Analyst is verbs.Caller<Text> {
+pub Analyst is verbs.Caller<User> {
   checks = ["analyst"]
-  fn admit(take by: SignedIn<Text>, _given: (), edit tx: Tx) -> Analyst {
+  fn admit(take by: SignedIn<User>, _given: (), edit tx: Tx) -> Analyst {
     claim (take_turn called) == (by.role == Int(Role.analyst))
-    claim succeeds == (take_turn returned _)
+    claim succeeds == (take_turn(queue: :library) returned _)
 
     if by.role != Int(Role.analyst) { fail error.forbidden("only an analyst may do that") }
-    take_turn(edit tx)
+    take_turn(edit tx, by, :library)
     Analyst {}
   }
 }
 
 pub check Reviewer { pub account: Int }
 
-pub Reviewer is verbs.Caller<Text> {
+pub Reviewer is verbs.Caller<User> {
   checks = ["reviewer"]
-  fn admit(take by: SignedIn<Text>, _given: (), edit tx: Tx) -> Reviewer {
+  fn admit(take by: SignedIn<User>, _given: (), edit tx: Tx) -> Reviewer {
     claim (take_turn called) == (by.role == Int(Role.reviewer))
-    claim succeeds == (take_turn returned _)
+    claim succeeds == (take_turn(queue: :library) returned _)
 
     if by.role != Int(Role.reviewer) { fail error.forbidden("only a reviewer may do that") }
-    take_turn(edit tx)
-    Reviewer { account: by.id.to_int() else panic("sign_in gives an account's number") }
+    take_turn(edit tx, by, :library)
+    Reviewer { account: by.id.account }
+  }
+}
+
+pub check Admin { staff: Staff<User> }
+
+pub Admin is verbs.Caller<User> {
+  checks = ["admin"]
+  fn admit(take by: Staff<User>, _given: (), edit tx: Tx) -> Admin {
+    claim succeeds == (take_turn(queue: :accounts) returned _)
+
+    take_turn(edit tx, http.caller_of_staff(by), :accounts)
+    Admin { staff: by }
   }
 }
 
@@ -89,8 +122,8 @@ Accounts is tables.OfMember {
   member_column = "id"
 }
 
-pub fn accounts(admin: Staff<Text>) -> sql.Writable<Accounts, sql.Everyone> {
-  Accounts.whole().for_staff(admin)
+pub fn Admin.accounts(self) -> sql.Writable<Accounts, sql.Everyone> {
+  Accounts.whole().for_staff(@staff)
 }
 
 // ## The library

@@ -6,10 +6,10 @@ import server/db { Page, Tx }
 import server/http { Created, SignedIn }
 import server/row
 import server/verbs { Verbs }
-import ./access { Analyst, SetId, TableId }
+import ./access { Analyst, SetId, TableId, User }
 import ./inputs { Name, Paging }
 
-pub fn add_routes(edit router: http.Router<Text>) {
+pub fn add_routes(edit router: http.Router<User>) {
   router.with(access.patient, group => group.change("POST /sets", add_set))
   router.read("GET /sets", list_sets)
   router.read("GET /sets/:id", show_set)
@@ -48,10 +48,10 @@ fn add_set(analyst: Analyst, edit tx: Tx, new: NewSet) -> Created<AssumptionSet>
   Created(row.required(tx.find<AssumptionSet>(sets_with_tables(), id)))
 }
 
-fn list_sets(_: SignedIn<Text>, paging: Paging) -> Page<AssumptionSet> {
+fn list_sets(_: SignedIn<User>, paging: Paging) -> Page<AssumptionSet> {
   db.page<AssumptionSet>(sets_with_tables(), "id", paging.page())
 }
 
-fn show_set(_: SignedIn<Text>, id: SetId) -> AssumptionSet {
+fn show_set(_: SignedIn<User>, id: SetId) -> AssumptionSet {
   error.found(db.find<AssumptionSet>(sets_with_tables(), id))
 }

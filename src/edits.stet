@@ -8,13 +8,13 @@ import server/db { Db, Tx }
 import server/http
 import server/row
 import server/verbs { Verbs }
-import ./access { Analyst, SetId, StudyId, TableId }
+import ./access { Analyst, SetId, StudyId, TableId, User }
 import ./planner { Edit, Refusal, SharedTable, Split, Use }
 import ./rate_tables { RateTable }
 import ./rates { Rates }
 import ./stored { Holder, Saved, Stored }
 
-pub fn add_routes(edit router: http.Router<Text>) {
+pub fn add_routes(edit router: http.Router<User>) {
   heavy = http.Options { time_limit: access.write_time_limit, cpu: 2s }
   router.with(heavy, group => group.change("POST /tables/:id/edits", edit_table))
 }

@@ -9,7 +9,7 @@ import system
 import server/config
 import server/db { Db, Tx }
 import server/http
-import ./access { Role }
+import ./access { Role, User }
 import ./accounts
 import ./database
 import ./rate_tables
@@ -29,7 +29,7 @@ claim never uses Db.write except [
   edits.edit_table,
 ]
 
-fn add_routes(edit router: http.Router<Text>) {
+fn add_routes(edit router: http.Router<User>) {
   accounts.add_routes(edit router)
   rate_tables.add_routes(edit router)
   assumption_sets.add_routes(edit router)

@@ -6,11 +6,11 @@ import server/db { Page, Tx }
 import server/http { Created, SignedIn }
 import server/row
 import server/verbs { Verbs }
-import ./access { Analyst, TableId }
+import ./access { Analyst, TableId, User }
 import ./inputs { Name, Paging }
 import ./rates { Rates }
 
-pub fn add_routes(edit router: http.Router<Text>) {
+pub fn add_routes(edit router: http.Router<User>) {
   router.with(access.patient, group => group.change("POST /tables", add_table))
   router.read("GET /tables", list_tables)
   router.read("GET /tables/:id", show_table)
@@ -34,10 +34,10 @@ fn add_table(analyst: Analyst, edit tx: Tx, new: NewTable) -> Created<RateTable>
   )
 }
 
-fn list_tables(_: SignedIn<Text>, paging: Paging) -> Page<RateTable> {
+fn list_tables(_: SignedIn<User>, paging: Paging) -> Page<RateTable> {
   db.page<RateTable>(access.rate_tables(), "id", paging.page())
 }
 
-fn show_table(_: SignedIn<Text>, id: TableId) -> RateTable {
+fn show_table(_: SignedIn<User>, id: TableId) -> RateTable {
   error.found(db.find<RateTable>(access.rate_tables(), id))
 }

@@ -7,11 +7,11 @@ import server/db { Db, Page, Tx }
 import server/http { Created, SignedIn }
 import server/row
 import server/verbs { Verbs }
-import ./access { Analyst, Reviewer, SetId, StudyId, TableId }
+import ./access { Analyst, Reviewer, SetId, StudyId, TableId, User }
 import ./inputs { Name, Paging }
 import ./rate_tables { RateTable }
 
-pub fn add_routes(edit router: http.Router<Text>) {
+pub fn add_routes(edit router: http.Router<User>) {
   router.with(access.patient, group => group.change("POST /studies", add_study))
   router.read("GET /studies", list_studies)
   router.read("GET /studies/:id", show_study)
@@ -67,16 +67,16 @@ fn add_study(analyst: Analyst, edit tx: Tx, new: NewStudy) -> Created<Study> {
   Created(row.required(tx.find<Study>(studies_with_sets(), id)))
 }
 
-fn list_studies(_: SignedIn<Text>, paging: Paging) -> Page<Study> {
+fn list_studies(_: SignedIn<User>, paging: Paging) -> Page<Study> {
   db.page<Study>(studies_with_sets(), "id", paging.page())
 }
 
-fn show_study(_: SignedIn<Text>, id: StudyId) -> Study {
+fn show_study(_: SignedIn<User>, id: StudyId) -> Study {
   error.found(db.find<Study>(studies_with_sets(), id))
 }
 
 // A table that's in several of the study's sets is listed once.
-fn list_rates(_: SignedIn<Text>, id: StudyId, paging: Paging) -> Page<RateTable> {
+fn list_rates(_: SignedIn<User>, id: StudyId, paging: Paging) -> Page<RateTable> {
   _ = error.found(db.one<StudyId>("select id from {access.studies()} where id = {id}"))
   used = access.rate_tables().where("""
     id in (select set_table.table_id
@@ -113,7 +113,7 @@ fn sign_off(reviewer: Reviewer, edit tx: Tx, id: StudyId, seen: SignOff) -> Stud
   row.required(tx.find<Study>(studies_with_sets(), id))
 }
 
-fn list_sharers(_: SignedIn<Text>, id: TableId, paging: Paging) -> Page<Study> {
+fn list_sharers(_: SignedIn<User>, id: TableId, paging: Paging) -> Page<Study> {
   _ = error.found(db.one<TableId>("select id from {access.rate_tables()} where id = {id}"))
   sharers = studies_with_sets().where("""
     id in (select study_set.study_id

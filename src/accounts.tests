@@ -74,3 +74,10 @@ test "an admin can't get back in by finishing a request that they began with an 
     expect held.status() == 401
   })
 }
+
+test "the first admin isn't told that ADMIN_TOKEN has ended while it still works" {
+  with_server(() => {
+    is_replaced = admin().post("/accounts/1/token", "").status() == 201
+    expect admin().get("/tables").status() == if is_replaced { 401 } else { 200 }
+  })
+}

@@ -1,5 +1,5 @@
 import tasks
-import server/scenarios { anonymous, checkpoint }
+import server/scenarios { TestClient, anonymous, checkpoint }
 import server/two_worlds
 import ./helpers { admin, with_server }
 
@@ -79,5 +79,23 @@ test "the first admin isn't told that ADMIN_TOKEN has ended while it still works
   with_server(() => {
     is_replaced = admin().post("/accounts/1/token", "").status() == 201
     expect admin().get("/tables").status() == if is_replaced { 401 } else { 200 }
+  })
+}
+
+type AccountId = Int where 1 <= it <= 4
+
+test "just the latest token of each account works, after any replacements" (ids: [AccountId; 6]) {
+  with_server(() => {
+    var latest = [admin()] + Role.all.map(role => helpers.add_account(role.name, role))
+    var ended = List<TestClient>()
+    for id in ids {
+      reply = latest[0].post("/accounts/{id}/token", "")
+      if reply.status() != 201 { continue }
+      ended.push(replace(edit latest[id - 1], helpers.with_token("new", reply.text_at("token"))))
+    }
+
+    expect ended.size >= ids.count(id => id != 1)
+    expect latest.all(client => client.get("/tables").status() == 200)
+    expect ended.all(client => client.get("/tables").status() == 401)
   })
 }

@@ -43,7 +43,7 @@ get $rex /tables/1/studies   # Only study 1 is left.
 | Route | Who | What it takes or gives |
 |-|-|-|
 | `POST /accounts` | Admin | `name`, and a `role` of `analyst`, `reviewer` or `admin` |
-| `POST /accounts/:id/token` | Admin | A new token, which ends the last one |
+| `POST /accounts/:id/token` | Admin | A new token, which ends the last one. Account 1's is ADMIN_TOKEN, so change that setting instead |
 | `POST /tables` | Analyst | `name`, and 1 to 1,000 `rates` |
 | `POST /sets` | Analyst | `name`, and 1 to 100 `tables` |
 | `POST /studies` | Analyst | `name`, and 1 to 100 `sets` |
@@ -57,7 +57,7 @@ A name has 1 to 200 characters, and a year is 0 to 9999. A rate is an exact deci
 
 A list has up to 100 `items`, or `?limit=` of them. If it has a `next`, pass that as `?after=`. To retry a write safely, send an `Idempotency-Key` header.
 
-A refusal has an `error`, and changes nothing. These also have a `code`: `signed_off`, `stale_revision` and `table_not_used` (409), and `unknown_table`, `unknown_set` and `unknown_year` (422).
+A refusal has an `error`, and changes nothing. These also have a `code`: `signed_off`, `stale_revision`, `table_not_used` and `token_is_a_setting` (409), and `unknown_table`, `unknown_set` and `unknown_year` (422).
 
 ## What's proved, checked and tested
 

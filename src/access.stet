@@ -20,7 +20,7 @@ pub Role is Json
 pub Role is Row
 
 // The first migration adds this account.
-const first_admin = 1
+pub const first_admin = 1
 
 // The first admin's token is a setting. Every other is stored, as its hash.
 pub type User { account: Int, token_hash: [u8; 32]? }
@@ -44,6 +44,7 @@ pub fn sign_in(request: http.SignInRequest, admin_token: keys.Key) -> auth.SignI
 
 fn find_user(take hash: [u8; 32]) -> auth.LookupResult<User> {
   owner = Accounts.whole().find_by_token<TokenOwner>("token_hash", hash) else return :unknown
+  if owner.id == first_admin { return :unknown }  // Nothing could end such a token.
   :found(User { account: owner.id, token_hash: hash }, Int(owner.role))
 }
 

@@ -99,3 +99,16 @@ test "just the latest token of each account works, after any replacements" (ids:
     expect ended.all(client => client.get("/tables").status() == 401)
   })
 }
+
+test "the first admin has no token but ADMIN_TOKEN, even if one is stored" {
+  stored: Sql = """
+    update account set token_hash = sha256('a stored token for account 1');
+    insert into account values (2, 'ada', 'admin', sha256('a stored token for account 2'))
+    """
+  with_server(inserts: [stored], () => {
+    expect helpers.with_token("eve", "a stored token for account 1").get("/tables").status() == 401
+    expect helpers.with_token("ada", "a stored token for account 2").get("/tables").status() == 200
+    expect helpers.refusal_in(admin().post("/accounts/1/token", ""))
+      == "409 token_is_a_setting: change ADMIN_TOKEN to replace this token"
+  })
+}

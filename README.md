@@ -69,11 +69,11 @@ A refusal has an `error`, and changes nothing. These also have a `code`: `signed
 - The chosen studies still share one table.
 - It's refused just when it names a signed-off study, a study that doesn't use the table, or a year that the table lacks. The reason names a study or a year from the request, and is true of it.
 
-**Checked on every edit.** A proof can't see what a SQL statement does. So an edit reads back the table, its copy, and the sets and studies that reach them. If those aren't what the plan means, it's rolled back and gets 500. It's proved that no edit skips this check or writes after it, and that an `unchanged` edit writes nothing (src/edits.stet). It's also proved that in any rows which pass (src/stored.stet):
+**Checked on every edit.** A proof can't see what a SQL statement does. So an edit reads back the table, its copy, and the sets and studies that reach them. If those aren't what the plan means, it's rolled back and gets 500. It's proved that no edit skips this check or writes after it, that an `unchanged` edit writes nothing, and that none succeeds if the plan should be refused (src/edits.stet). It's also proved that in any rows which pass (src/stored.stet):
 
 - The chosen studies, and no others, share one table that has the change, and each has a new revision. None still reaches the old rates.
-- Every other study that used the table reaches it through the same sets, with the same rates and revision.
-- The edit made a copy of the table, or of a set, just where a chosen study and another both used it.
+- Every other study that used the table reaches it through just the same sets, with the same rates and revision.
+- Some rate really changed, and the edit made a copy of the table, or of a set, just where a chosen study and another both used it.
 - A set that's relinked or copied keeps its other tables, and a set that no study uses still holds the original.
 
 Those proofs stop at the queries that read the rows, and at the edit's own list of the copies that it made. The check doesn't look at other tables' rates, at names, or at sets that hold neither the table nor its copy.

@@ -45,8 +45,29 @@ fn edit_table(analyst: Analyst, edit tx: Tx, id: TableId, new: NewEdit) -> Edite
     }
   }
 
+  // It read back the same table, and compared the other tables of each set that it had to change.
+  claim if succeeds and result.outcome is not :unchanged {
+    any stored.is_as_planned(before, plan, _) returned true {
+      any load_holders(_, held, listed) returned holders {
+        held == id
+          and before.holders == holders
+          and read_back(_, id, listed, _) called
+          and every use in before.shared.usage {
+            if plan is :split(_) and new.studies.has(use.study) { listed.has(use.set) }
+          }
+      }
+    }
+  }
+
   // Nothing is written after that.
   claim before Db.write { not read_back called }
+
+  // It never succeeds for a signed-off study or one that lacks the table, even to change nothing.
+  claim if succeeds {
+    any load(_, loaded) returned shared {
+      loaded == id and planner.is_allowed(shared, Edit { chosen: new.studies, changes: new.rates })
+    }
+  }
 
   // It only says that nothing changed if the table already has those rates.
   claim if succeeds and result.outcome is :unchanged {
@@ -59,6 +80,10 @@ fn edit_table(analyst: Analyst, edit tx: Tx, id: TableId, new: NewEdit) -> Edite
   wanted = Edit { chosen: new.studies, changes: new.rates }
   plan = planner.plan_edit(target, wanted) catch refusal { fail explain(refusal) }
   touched = plan.touched_sets()
+  prove every use in target.usage {
+    if plan is :split(_) and new.studies.has(use.study) { touched.has(use.set) }
+  }
+
   before = Stored { shared: target, holders: load_holders(edit tx, id, touched) }
   edited = match plan {
     :unchanged => return Edited { outcome: :unchanged, table: id }

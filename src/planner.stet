@@ -26,6 +26,11 @@ pub data Split {
 }
 
 pub fn Plan.touched_sets(self) -> List<SetId> {
+  claim every set: SetId {
+    result.has(set)
+      == (self is :split(split) and (split.relinked_sets.has(set) or split.copied_sets.has(set)))
+  }
+
   :split(split) = self else return []
   split.relinked_sets.union(split.copied_sets).keys()
 }
@@ -58,7 +63,7 @@ pub spec fn is_used_outside(target: SharedTable, wanted: Edit, set: SetId) -> Bo
   any use in target.usage { use.set == set and not wanted.chosen.has(use.study) }
 }
 
-spec fn is_allowed(target: SharedTable, wanted: Edit) -> Bool {
+pub spec fn is_allowed(target: SharedTable, wanted: Edit) -> Bool {
   (every change in wanted.changes { rates.has_year(target.rates, change.year) })
     and (every study in wanted.chosen {
       any use in target.usage { use.study == study }

@@ -26,13 +26,17 @@ fn Saved.copy_or_same(self, set: SetId) -> SetId { @set_copies.get(set) else set
 
 spec fn edited_table(saved: Saved) -> Stored { saved.table_copy else saved.original }
 
-// A study that's outside the edit, or signed off, keeps its links, its revision and its rates.
+// A study that's outside the edit, or signed off, keeps its links, its revision and its rates, and
+// gains no link to the table.
 spec fn spares_others(before: Stored, wanted: Edit, saved: Saved) -> Bool {
-  every use in before.shared.usage {
+  (every use in before.shared.usage {
     if use.is_signed or not wanted.chosen.has(use.study) {
       saved.original.shared.usage.has(use) and saved.original.shared.rates == before.shared.rates
     }
-  }
+  })
+    and every use in saved.original.shared.usage {
+      wanted.chosen.has(use.study) or before.shared.usage.has(use)
+    }
 }
 
 // The chosen studies share one table, which has the change. Each reaches it through every set that
@@ -51,6 +55,13 @@ spec fn reaches_chosen(before: Stored, wanted: Edit, saved: Saved) -> Bool {
     }
 }
 
+// That includes every study that was named, and not just those that were found to use the table.
+spec fn misses_nobody(wanted: Edit, saved: Saved) -> Bool {
+  every study in wanted.chosen {
+    any now in edited_table(saved).shared.usage { now.study == study }
+  }
+}
+
 // No other study reaches the new rates, and no chosen study still reaches the old ones.
 spec fn keeps_them_apart(wanted: Edit, saved: Saved) -> Bool {
   (every use in edited_table(saved).shared.usage {
@@ -60,9 +71,10 @@ spec fn keeps_them_apart(wanted: Edit, saved: Saved) -> Bool {
       or every use in saved.original.shared.usage { not wanted.chosen.has(use.study) })
 }
 
-// A record is copied just when a chosen study and another study both use it.
+// A record is copied just when it must change, and a chosen study and another study both use it.
 spec fn copies_least(before: Stored, wanted: Edit, saved: Saved) -> Bool {
-  (saved.table_copy is not none)
+  edited_table(saved).shared.rates != before.shared.rates
+    and (saved.table_copy is not none)
       == (any use in before.shared.usage { not wanted.chosen.has(use.study) })
     and every set: SetId {
       saved.set_copies.has(set)
@@ -86,6 +98,7 @@ spec fn keeps_sets_whole(before: Stored, wanted: Edit, saved: Saved) -> Bool {
 pub spec fn keeps_rules(before: Stored, wanted: Edit, saved: Saved) -> Bool {
   spares_others(before, wanted, saved)
     and reaches_chosen(before, wanted, saved)
+    and misses_nobody(wanted, saved)
     and keeps_them_apart(wanted, saved)
     and copies_least(before, wanted, saved)
     and keeps_sets_whole(before, wanted, saved)
@@ -162,4 +175,11 @@ pub proof fn planned_rows_keep_rules(before: Stored, wanted: Edit, plan: Plan, s
   }
 
   prove spares_others(before, wanted, saved)
+  prove planner.is_allowed(before.shared, wanted)
+  chosen_are_all_reached(before, wanted, saved)
+}
+
+proof fn chosen_are_all_reached(before: Stored, wanted: Edit, saved: Saved) {
+  require planner.is_allowed(before.shared, wanted) and reaches_chosen(before, wanted, saved)
+  claim misses_nobody(wanted, saved)
 }

@@ -83,7 +83,7 @@ Those proofs stop at the queries that read the rows, and at the edit's own list 
 - A sign-off writes only after it has found the study unsigned, and at the revision that the reviewer sent.
 - The test for an analyst, or for a reviewer, admits just the callers with that role. They, and admins, are only admitted after the step that waits for their turn to write and checks their token again. The compiler checks that only the seven `POST` handlers write to the service's tables.
 
-**Checked by the database** at every commit, whichever program writes: a signed-off study, its sets, its tables and the links between them can't be changed, deleted or replaced, and it gains no link. That leaves out the signer's account, and an original that's only named in a `copied_from`. Someone who may alter the schema can remove these rules.
+**Checked by the database** at every commit, even another program's: a signed-off study, its sets, its tables and the links between them can't be changed, deleted or replaced, and it gains no link. That leaves out the signer's account, and an original that's only named in a `copied_from`. These rules stop mistakes, and not someone who means to get past them: anyone who may write to the database can skip them by changing a setting of their session. Nor does the database raise a draft's revision when another program changes its rates.
 
 **Only tested:**
 
@@ -98,4 +98,6 @@ src/model.tests judges generated histories of edits, to any of a table's rates, 
 
 ## Speed
 
-An edit's time grows with the links that it moves. Moving 1,000 studies to 100 copied sets each took 6 s, and 10,000 studies took about 70 s. Writes take turns, so others wait for such an edit, but reads don't. A write that passes five minutes, counting that wait, is rolled back.
+An edit's time grows with the links that it moves. Moving 1,000 studies to 100 copied sets each took about 7 s, and 10,000 studies took 70 to 90 s. Writes take turns, so others wait for such an edit, but reads don't. A write is rolled back if it passes five minutes, counting that wait, or is still running about ten seconds after the server is told to stop.
+
+Even a small edit reads every link by which a study reaches the table, which takes about a second for each million. Two million fit in a request's memory. At three million, such as 30,000 studies that each have the table in 100 sets, an edit fails with 500 and changes nothing.

@@ -75,15 +75,29 @@ fn show_study(_: SignedIn<User>, id: StudyId) -> Study {
   error.found(db.find<Study>(studies_with_sets(), id))
 }
 
-// A table that's in several of the study's sets is listed once.
-fn list_rates(_: SignedIn<User>, id: StudyId, paging: Paging) -> Page<RateTable> {
-  _ = error.found(db.one<StudyId>("select id from {access.studies()} where id = {id}"))
-  used = access.rate_tables().where("""
-    id in (select set_table.table_id
-           from {access.study_sets()} join {access.set_tables()} using (set_id)
-           where study_set.study_id = {id})
-    """)
-  db.page<RateTable>(used, "id", paging.page())
+data TableAtRevision is Row { rate_table: RateTable, revision: Int }
+data RatesPage is Json { revision: Int, items: List<RateTable>, next: Text? }
+
+// A table that's in several of the study's sets is listed once. The revision is read by the same
+// statement, so no edit can come between them. A snapshot would wait for a connection behind
+// writes.
+fn load_tables(id: StudyId, wanted: db.PageRequest) -> Page<TableAtRevision> {
+  used: sql.Rows<TableAtRevision> = """
+    select id, name, copied_from, rates,
+      (select study.revision from {access.studies()} where study.id = {id}) as revision
+    from {access.rate_tables()}
+    where id in (select set_table.table_id
+                 from {access.study_sets()} join {access.set_tables()} using (set_id)
+                 where study_set.study_id = {id})
+    """
+  db.page<TableAtRevision>(used, "id", wanted)
+}
+
+fn list_rates(_: SignedIn<User>, id: StudyId, paging: Paging) -> RatesPage {
+  at_start = error.found(db.one<Int>("select revision from {access.studies()} where id = {id}"))
+  page = load_tables(id, paging.page())
+  revision = page.items.first()?.revision else at_start
+  RatesPage { revision, items: page.items.map(item => item.rate_table), next: page.next }
 }
 
 // The revision that the reviewer read, so that they can't sign for rates that they haven't seen.

@@ -1,5 +1,7 @@
-import server/scenarios
+import tasks
+import server/scenarios { Reply, TestClient, set_peer }
 import ./helpers { add_account, add_set, add_table, ids_at, rates_of, set_rate, sign, with_server }
+import ./rates { Rate }
 
 with scenarios
 
@@ -65,5 +67,80 @@ test "a reviewer signs a study off once, at the revision that it has" {
     expect signed.int_at("signed_by") == 3 and signed.text_at("signed_at").starts_with("2027-03-01")
     expect sign(add_account("ria", :reviewer), study).text_at("code") == "signed_off"
     expect rex.get("/studies/{study}").body == signed.body
+  })
+}
+
+// ## Rates come with their revision
+
+// Table 1 is Lapse and table 2 is Interest. Studies 1 and 2 use the one set, which holds both.
+fn with_two_drafts(scene: fn(TestClient, TestClient)) {
+  with_server(() => {
+    (ann, rex) = (add_account("ann", :analyst), add_account("rex", :reviewer))
+    lapse = ann.post("/tables", `{"name":"Lapse","rates":[{"year":1,"rate":0.05}]}`)
+    interest = ann.post("/tables", `{"name":"Interest","rates":[{"year":1,"rate":0.03}]}`)
+    base = add_set(ann, [lapse.int_at("id"), interest.int_at("id")])
+    for name in ["A", "B"] { _ = helpers.add_study(ann, [base], name) }
+    scene(ann, rex)
+  })
+}
+
+fn shown(reply: Reply) -> Text {
+  expect reply.status() == 200
+  page = json.decode<RatesPage>(reply.body)
+  tables = page.items.map(item => {
+    "{item.name} {item.rates.value[0].rate.text().without_trailing_zeros()}"
+  })
+
+  "revision {page.revision}: {tables.join(", ")}{if page.next is none { "" } else { ", and more" }}"
+}
+
+test "the revision that came with the rates can't sign for a later edit" {
+  with_two_drafts((ann, rex) => {
+    expect shown(rex.get("/studies/1/rates")) == "revision 1: Lapse 0.05, Interest 0.03"
+    expect set_rate(ann, 1, [1], 0.5).status() == 200
+    refused = sign(rex, 1, revision: 1)
+    expect refused.status() == 409 and refused.text_at("code") == "stale_revision"
+    expect rex.get("/studies/1").json_at("signed_at") == "null"
+
+    expect shown(rex.get("/studies/1/rates")) == "revision 2: Interest 0.03, Lapse 0.5"
+    expect sign(rex, 1, revision: 2).status() == 200
+    expect shown(rex.get("/studies/2/rates")) == "revision 1: Lapse 0.05, Interest 0.03"
+  })
+}
+
+// Each edit sets study 1's lapse rate to the revision that it makes.
+fn edit_up_to(ann: TestClient, last_revision: Int) {
+  var lapse = 1
+  for revision in 2..=last_revision {
+    lapse = set_rate(ann, lapse, [1], Rate(revision)).int_at("table")
+  }
+}
+
+fn read_during_edits(rex: TestClient) -> Int {
+  page = rex.get("/studies/1/rates")
+  revision = page.int_at("revision")
+  expect shown(page) == match revision {
+    1 => "revision 1: Lapse 0.05, Interest 0.03"
+    else => "revision {revision}: Interest 0.03, Lapse {revision}"
+  }
+
+  revision
+}
+
+test "through a stream of edits, every page has the rates of its revision" {
+  with_two_drafts((ann, rex) => {
+    set_peer("sql", :slow(10ms))  // So edits are saved between a read's statements.
+    _ = tasks.all(
+      () => edit_up_to(ann, 200),
+      () => {
+        while read_during_edits(rex) < 200 {}
+      },
+    )
+  })
+}
+
+test "however a read races two edits, the page has the rates of its revision" {
+  with_two_drafts((ann, rex) => {
+    _ = simulate(only: [], () => tasks.all(() => edit_up_to(ann, 3), () => read_during_edits(rex)))
   })
 }

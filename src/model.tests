@@ -171,6 +171,28 @@ fn check_lists(rex: TestClient) {
   }
 }
 
+// A reading that has had its first page, with the page that would have come next at the time.
+data Reading { study: Int, revision: Int, path: Text, rest: Text }
+
+fn begin_readings(rex: TestClient, library: Library) -> List<Reading> {
+  library.studies.filter_map(study => {
+    first = rex.get("/studies/{study.id}/rates?limit=1")
+    expect first.int_at("revision") == study.revision
+    next = try json.parse(first.body).at("next").opt_text()
+    path = "/studies/{study.id}/rates?after={next}"
+    Reading { study: study.id, revision: study.revision, path, rest: rex.get(path).body }
+  })
+}
+
+fn Reading.check_rest(self, rex: TestClient) {
+  reply = rex.get(@path)
+  if rex.get("/studies/{@study}").int_at("revision") == @revision {
+    expect reply.status() == 200 and reply.body == @rest
+  } else {
+    expect reply.status() == 409 and reply.text_at("code") == "stale_revision"
+  }
+}
+
 // ## Generating a history
 
 // Picks at least one of `ids`, by the bits of `choice`.
@@ -245,6 +267,7 @@ test "any history of edits keeps the spec's rules" (first_studies: [u8; 4], acti
     var rates_at_signing = Map<Int, Text>()
     for step, action in actions {
       library = look(ann)
+      readings = begin_readings(rex, library)
       match action {
         :edit_for_drafts(choice) => {
           target = choice.target(library)
@@ -277,6 +300,7 @@ test "any history of edits keeps the spec's rules" (first_studies: [u8; 4], acti
         }
       }
 
+      for reading in readings { reading.check_rest(rex) }
       for id, signed in rates_at_signing { expect rex.get("/studies/{id}/rates").body == signed }
     }
 

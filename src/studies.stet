@@ -93,11 +93,69 @@ fn load_tables(id: StudyId, wanted: db.PageRequest) -> Page<TableAtRevision> {
   db.page<TableAtRevision>(used, "id", wanted)
 }
 
+// How far a reading of a study's rates has got. `position` is the database library's own cursor.
+data Cursor { study: Int, revision: Int, position: Text }
+
+fn Cursor.encode(self) -> Text {
+  claim parse_cursor(result) == self
+
+  "{@study}.{@revision}.{@position}"
+}
+
+fn parse_cursor(text: Str) -> Cursor? {
+  (study, rest) = text.cut('.')
+  (revision, position) = (try rest).cut('.')
+  Cursor { study: try study.to_int(), revision: try revision.to_int(), position: try position }
+}
+
+// Fails unless the cursor is for this study, at a revision that it has had.
+fn read_cursor(text: Str, id: StudyId, latest: Int) -> Cursor {
+  match parse_cursor(text) {
+    some(cursor) if cursor.study == id.value and 1 <= cursor.revision <= latest => cursor
+    else => fail error.bad_request("after has to be a next from this study's rates")
+  }
+}
+
+// This leaves out the current revision, so that nobody signs with it unread.
+fn stale_revision() -> error.Error {
+  error.conflict(
+    "the study is at another revision, so read the rates again from the start",
+    code: "stale_revision",
+  )
+}
+
 fn list_rates(_: SignedIn<User>, id: StudyId, paging: Paging) -> RatesPage {
+  // A page's tables and its revision come from one read of this study.
+  claim if succeeds {
+    last load_tables(id, _) returned found
+      and result.items == found.items.map(item => item.rate_table)
+      and if not found.items.is_empty() { result.revision == found.items[0].revision }
+  }
+
+  // A reading never passes from one study or revision to another.
+  claim if succeeds and result.next is some(next) { is_cursor_for(next, id, result.revision) }
+  claim if succeeds and paging.page().after is some(sent) {
+    is_cursor_for(sent, id, result.revision)
+  }
+
   at_start = error.found(db.one<Int>("select revision from {access.studies()} where id = {id}"))
-  page = load_tables(id, paging.page())
+  wanted = paging.page()
+  cursor = wanted.after.map(text => read_cursor(text, id, at_start))
+  page = load_tables(id, db.PageRequest { after: cursor?.position, limit: wanted.limit })
+
+  // An edit only swaps a table for a later one, so a page that's empty was empty at the start too.
   revision = page.items.first()?.revision else at_start
-  RatesPage { revision, items: page.items.map(item => item.rate_table), next: page.next }
+  if cursor is some(earlier) and earlier.revision != revision { fail stale_revision() }
+
+  RatesPage {
+    revision,
+    items: page.items.map(item => item.rate_table),
+    next: page.next.map(position => Cursor { study: id.value, revision, position }.encode()),
+  }
+}
+
+spec fn is_cursor_for(text: Str, id: StudyId, revision: Int) -> Bool {
+  parse_cursor(text) is some(cursor) and cursor.study == id.value and cursor.revision == revision
 }
 
 // The revision that the reviewer read, so that they can't sign for rates that they haven't seen.
@@ -116,9 +174,7 @@ fn sign_off(reviewer: Reviewer, edit tx: Tx, id: StudyId, seen: SignOff) -> Stud
     fail error.conflict("the study is already signed off", code: "signed_off")
   }
 
-  if study.revision != seen.revision {
-    fail error.conflict("the study is at revision {study.revision}", code: "stale_revision")
-  }
+  if study.revision != seen.revision { fail stale_revision() }
 
   tx.must_change("""
     update {reviewer.studies()} set signed_by = {reviewer.account}, signed_at = now()

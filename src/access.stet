@@ -127,6 +127,14 @@ pub fn Admin.accounts(self) -> sql.Writable<Accounts, sql.Everyone> {
   Accounts.whole().for_staff(@staff)
 }
 
+pub data AccountName { id: Int, name: Text }
+pub AccountName is Row
+
+// For saying who signed a study. These rows have no role or token.
+pub fn account_names() -> sql.Rows<AccountName> {
+  Accounts.whole().any_owner_read<AccountName>("true")
+}
+
 // ## The library
 // It's one insurer's, so everyone who is signed in may read all of it.
 

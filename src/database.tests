@@ -91,3 +91,29 @@ test "the database accepts writes to what only a draft study reaches" {
     for statement in writes { expect refusal_of(statement) is none }
   })
 }
+
+test "a study that an earlier build signed shows its signer's name, even once that's corrected" {
+  earlier: List<Sql> = [
+    """
+      insert into account (name, role) values ('Pricing reveiw', 'reviewer');
+      insert into rate_table (name, rates) values ('Lapse', '[\{"year":1,"rate":0.05}]');
+      insert into assumption_set (name) values ('Base');
+      insert into set_table values (1, 1);
+      insert into study (name, revision) values ('A', 3);
+      insert into study_set values (1, 1)
+      """,
+    "update study set signed_by = 2, signed_at = '2026-12-31T17:00:00Z'",
+  ]
+  with_server(inserts: earlier, () => {
+    ann = add_account("ann", :analyst)
+    study = ann.get("/studies/1")
+    expect study.int_at("revision") == 3 and study.int_at("signed_by") == 2
+    expect study.text_at("signed_at") == "2026-12-31T17:00:00.000Z"
+    expect study.text_at("signed_by_name") == "Pricing reveiw"
+    expect rates_of(ann, 1) == "Lapse 0.05" and ann.get("/studies/1/rates").int_at("revision") == 3
+
+    expect refusal_of("update account set name = 'Pricing review' where id = 2") is none
+    expect refusal_of("update account set role = 'analyst' where id = 2") is none
+    expect ann.get("/studies/1").body == study.body.replace("reveiw", "review")
+  })
+}

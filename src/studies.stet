@@ -26,6 +26,7 @@ data Study is Row {
   sets: List<SetId>,
   revision: Int,  // This goes up with each edit that changes the study's rates.
   signed_by: Int?,
+  signed_by_name: Text?,  // This is looked up each time, so that a corrected name shows.
   signed_at: Moment?,
 }
 
@@ -34,6 +35,8 @@ Study is Json { writes_null = true }
 fn studies_with_sets() -> sql.Rows<Study> {
   """
     select id, name, revision, signed_by, signed_at,
+      (select signer.name from {access.account_names()} signer
+       where signer.id = study.signed_by) as signed_by_name,
       array(select set_id from {access.study_sets()}
             where study_id = study.id order by set_id) as sets
     from {access.studies()}

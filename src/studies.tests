@@ -247,3 +247,46 @@ test "a page past a study's last table still has a revision, and can be stale" {
     expect_stale(read_after(rex, past_the_end))
   })
 }
+
+// ## A signature shows its signer's name
+
+fn expect_signer(client: TestClient, study: Int, name: Text?) {
+  expected = json.encode(name)
+  expect client.get("/studies/{study}").json_at("signed_by_name") == expected
+  for path in ["/studies", "/tables/1/studies"] {
+    expect client.get(path).json_at("items.{study - 1}.signed_by_name") == expected
+  }
+}
+
+test "each of a study's records names the reviewer who signed it, and no one else" {
+  with_two_drafts((ann, _) => {
+    valuation = add_account("Valuation review", :reviewer)
+    pricing = add_account("Pricing review", :reviewer)
+    expect ann.post("/studies", `{"name":"C","sets":[1]}`).json_at("signed_by_name") == "null"
+
+    signed = sign(pricing, 1)
+    expect signed.text_at("signed_by_name") == "Pricing review"
+    expect json.decode<Map<Text, json.Tree>>(signed.body).keys()
+      == ["id", "name", "sets", "revision", "signed_by", "signed_by_name", "signed_at"]
+    for client in [ann, valuation, pricing, helpers.admin()] {
+      expect_signer(client, 1, "Pricing review")
+      expect_signer(client, 2, none)
+    }
+
+    expect helpers.admin().post("/accounts/{signed.int_at("signed_by")}/token", "").status() == 201
+    expect_signer(ann, 2, none)
+    expect sign(valuation, 1).text_at("code") == "signed_off"
+    expect sign(valuation, 2).status() == 200
+    expect_signer(ann, 1, "Pricing review")
+    expect_signer(ann, 2, "Valuation review")
+  })
+}
+
+test "when two reviewers sign at once, the study names the one who wasn't refused" {
+  with_two_drafts((ann, rex) => {
+    reviewers = [copy rex, add_account("ria", :reviewer)]
+    statuses = simulate(only: [], () => tasks.map_index(2, i => sign(reviewers[i], 1).status()))
+    expect statuses.sorted() == [200, 409]
+    expect_signer(ann, 1, if statuses[0] == 200 { "rex" } else { "ria" })
+  })
+}

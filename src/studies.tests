@@ -215,6 +215,28 @@ test "a page that races an edit has the rates that the reading began with, or is
   })
 }
 
+test "at whatever point an edit is saved during a later page, that page never shows it" {
+  with_two_drafts((ann, rex) => {
+    set_peer("sql", :slow(10ms))
+    var statuses = Set<Int>()
+    for step in 0..60 {
+      next = rex.get("/studies/1/rates?limit=1").text_at("next")
+      undisturbed = read_after(rex, next)
+      (_, page) = tasks.all(
+        () => set_rate(ann, 2, [1, 2], Rate(step)),
+        () => {
+          _ = tasks.sleep(5ms * step)
+          read_after(rex, next)
+        },
+      )
+      if page.status() == 200 { expect page.body == undisturbed.body } else { expect_stale(page) }
+      statuses.add(page.status())
+    }
+
+    expect statuses.size == 2  // The reads began on both sides of the edit's commit.
+  })
+}
+
 test "an after that makes no sense gets 400, even if the study has changed" {
   with_two_drafts((ann, rex) => {
     next = begin_reading(rex)

@@ -29,7 +29,11 @@ post $ann /tables '{"name": "Lapse", "rates": [{"year": 1, "rate": 0.08}, {"year
 post $ann /sets '{"name": "Base", "tables": [1]}'
 post $ann /studies '{"name": "Year-end reserves", "sets": [1]}'
 post $ann /studies '{"name": "Repricing", "sets": [1]}'
-post $rex /studies/1/sign-off '{"revision": 1}'
+
+shown=$(get $rex /studies/1/rates)
+echo "$shown"   # {"revision":1,"items":[…]}
+revision=$(echo "$shown" | grep -o '"revision":[0-9]*')
+post $rex /studies/1/sign-off "{$revision}"   # The reply has "signed_by_name":"Rex".
 
 post $ann /tables/1/edits '{"studies": [2], "rates": [{"year": 2, "rate": 0.06}]}'
 # {"outcome":"copied","table":2,"copied_sets":[{"id":2,"copied_from":1}],"relinked_sets":[]}
@@ -48,14 +52,16 @@ get $rex /tables/1/studies   # Only study 1 is left.
 | `POST /sets` | Analyst | `name`, and 1 to 100 `tables` |
 | `POST /studies` | Analyst | `name`, and 1 to 100 `sets` |
 | `POST /tables/:id/edits` | Analyst | `studies`, and the `rates` to change. The `outcome` is `unchanged`, `edited_in_place` or `copied`, and `table` is the one that those studies now share |
-| `POST /studies/:id/sign-off` | Reviewer | The study's `revision`, which each edit to its rates raises. Read that before you read the rates |
-| `GET /tables`, `/sets`, `/studies`, and each with `/:id` | Any account | The records. A copy has its original's id in `copied_from` |
-| `GET /studies/:id/rates` | Any account | Each table that the study uses, with its rates |
+| `POST /studies/:id/sign-off` | Reviewer | The `revision` that came with the rates that you read. Each edit to a study's rates raises it |
+| `GET /tables`, `/sets`, `/studies`, and each with `/:id` | Any account | The records. A copy has its original's id in `copied_from`. A study has its `revision`, and a `signed_by`, `signed_by_name` and `signed_at` that are null for a draft |
+| `GET /studies/:id/rates` | Any account | Each table that the study uses, with its rates. Every page has the `revision` that they belong to |
 | `GET /tables/:id/studies` | Any account | The studies that still share the table |
 
 A name has 1 to 200 characters, and a year is 0 to 9999. A rate is an exact decimal of up to nine places, under a million either side of zero. A body may have 2 MB.
 
-A list has up to 100 `items`, or `?limit=` of them. If it has a `next`, pass that as `?after=`. To retry a write safely, send an `Idempotency-Key` header.
+A list has up to 100 `items`, or `?limit=` of them. If it has a `next`, pass that as `?after=`. The pages of a study's rates all belong to one revision: if that has changed, the `next` gets 409 `stale_revision`, and you read again from the start.
+
+To retry a write safely, send an `Idempotency-Key` header.
 
 A refusal has an `error`, and changes nothing. These also have a `code`: `signed_off`, `stale_revision`, `table_not_used` and `token_is_a_setting` (409), and `unknown_table`, `unknown_set` and `unknown_year` (422).
 
@@ -81,6 +87,7 @@ Those proofs stop at the queries that read the rows, and at the edit's own list 
 **Proved** of the other routes:
 
 - A sign-off writes only after it has found the study unsigned, and at the revision that the reviewer sent.
+- If a page of a study's rates is given for another page's `next`, the two have the same study and revision. A page that has tables takes them and its revision from the same query. What that query finds is only tested.
 - The test for an analyst, or for a reviewer, admits just the callers with that role. They, and admins, are only admitted after the step that waits for their turn to write and checks their token again. The compiler checks that only the seven `POST` handlers write to the service's tables.
 
 **Checked by the database** at every commit, even another program's: a signed-off study, its sets, its tables and the links between them can't be changed, deleted or replaced, and it gains no link. That leaves out the signer's account, and an original that's only named in a `copied_from`. These rules stop mistakes, and not someone who means to get past them: anyone who may write to the database can skip them by changing a setting of their session. Nor does the database raise a draft's revision when another program changes its rates.
@@ -90,7 +97,8 @@ Those proofs stop at the queries that read the rows, and at the edit's own list 
 - The queries that find who uses a table, and the lists that the `GET` routes give.
 - That a valid edit passes its check, and leaves the rest of the library alone.
 - That a reply says what was done, and a refusal's words give the plan's reason.
-- That a sign-off saves its signature, on just that study.
+- That a page's rates are those of its revision, even during edits, that a reading misses no table, and that only a new revision interrupts it.
+- That a sign-off saves its signature, on just that study, and that a study's record shows its signer's current name and nothing else of the account.
 - Which role each route asks for, whose a token is, that a replaced one is refused, and that tokens stay out of the log, the database and others' replies.
 - That writes really take turns, that a slow edit gets through beside other writes, and that races, crashes and retries keep the rules.
 

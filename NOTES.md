@@ -1,7 +1,7 @@
 # Notes
 
 ## Open questions about the spec
-- **Should a retried write show the study as it is now?** A repeat of an `Idempotency-Key` gets the first reply word for word, for a day. So it has the signer's name as it was then, and no `signed_by_name` if a build without that field gave the reply. The alternative is to make each reply afresh.
+- **Should a basis change that has a `check` say why it can't be made any more?** If a chosen study was signed off after the preview, the preview would now be a refusal. So the change gets `stale_preview` and not `signed_off`, and a new preview gives the reason. The alternative is to give the reason at once.
 
 ## Rules that must always hold
 1. A signed-off study always yields exactly the rates it had at signing.
@@ -12,19 +12,22 @@
 6. Only analysts build and edit, and only reviewers sign off.
 7. Once a token is replaced, no write begins with it, even one that was already sent.
 8. A signed-off study names the reviewer who signed it, and no one else.
+9. A basis change happens whole or not at all. Nobody can read or sign off a study that has only part of it.
+10. If I send a preview's check, I get exactly what that preview showed, or nothing changes.
+11. A basis change leaves the same rates and sharing as making its edits one at a time, in any order, and copies no more records.
 
 ## Other rules
 - Names needn't be unique, and a copy keeps its original's name. Ids may have gaps.
 - Tables are never merged, even if an edit makes a copy equal to its original again.
-- An id or a year that's listed twice in a request gets 400.
+- An id or a year that's listed twice in a request gets 400, except that two changes which name one table get `table_reached_twice`.
 - A sign-off can't be undone. To carry on from a signed-off study, build a new one from its sets.
 - An edit names one table, by its id and never its name. A study that an earlier edit gave a copy no longer uses the original.
-- An edit that names a signed-off study is refused even if it would change no rate.
+- An edit or a basis change that names a signed-off study is refused even if it would change no rate.
 - A set that no study uses doesn't protect its tables, so it shows an edit that's made in place.
 - A rate needn't be a chance, since interest and expenses are assumptions too.
-- Only an edit changes a study's sets or a set's tables, and nothing is deleted.
+- Only an edit or a basis change alters a study's sets or a set's tables, and nothing is deleted.
 - A study may hold both a table and its copy, since two products may need different rates. It yields both, under one name.
-- If an edit could be refused for several reasons, it's given one of them.
+- If an edit or a basis change could be refused for several reasons, it's given one of them.
 - A write that's already running when its token is replaced still finishes.
 - There's no quota on records, since every account belongs to the insurer's own staff.
 - An admin is trusted. They see each token that they hand out, and so could act as anyone.
@@ -32,3 +35,9 @@
 - Each page of a study's rates is exactly that of its `revision`. A `next` gets 409 `stale_revision` once the study's revision has changed, and nothing else interrupts a reading.
 - An `after` for a study's rates gets 400 if it's from another study or another list, or names a revision that the study has never had.
 - The words of `stale_revision` say to read the rates again from the start. They don't give the new revision, which could be signed unread.
+- A repeat of an `Idempotency-Key` gets the first reply word for word, for a day, even if a name in it has since been corrected. A basis change's reply is kept whatever its size. The repeat of an edit whose reply passed 1 MiB, which takes some 30,000 copied sets, gets 409 `already_done`.
+- A preview ignores an `Idempotency-Key`, and neither waits for writes nor holds them up.
+- A `check` stands for what its preview said, and not for who asked or how the request was worded. It never expires, and any other text gets `stale_preview`. A preview that's sent a `check` tests it as the basis change would.
+- A null in a basis change gets 400, since a `check` or `years` that was taken as left out would change more than was meant.
+- A chosen study that doesn't exist gets `table_not_used`.
+- A change with copies may name a table that no chosen study uses. That table isn't reached, and its copies still are.

@@ -22,7 +22,7 @@ pub fn add_routes(edit router: http.Router<User>) {
 type Chosen = Set<StudyId> where not it.is_empty(), "must name a study"
 data NewEdit is Json { studies: Chosen, rates: Rates }
 
-type Outcome = unchanged | edited_in_place | copied
+pub type Outcome = unchanged | edited_in_place | copied
 data SetCopy is Row { id: SetId, copied_from: SetId }
 
 data Edited is Json {

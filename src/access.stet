@@ -48,6 +48,20 @@ fn find_user(take hash: [u8; 32]) -> auth.LookupResult<User> {
   :found(User { account: owner.id, token_hash: hash }, Int(owner.role))
 }
 
+// An analyst who only looks, and so doesn't wait for the turn to write.
+pub check Previewer {}
+
+pub Previewer is verbs.Caller<User> {
+  checks = ["analyst"]
+  may_write = false
+  fn admit(take by: SignedIn<User>, _given: (), edit _tx: verbs.NoDatabase) -> Previewer {
+    claim succeeds == (by.role == Int(Role.analyst))
+
+    if by.role != Int(Role.analyst) { fail error.forbidden("only an analyst may do that") }
+    Previewer {}
+  }
+}
+
 // ## Writers
 // An Analyst, a Reviewer or an Admin has the turn to write, until their transaction ends.
 

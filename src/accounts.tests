@@ -57,6 +57,9 @@ test "nobody else's replies depend on a reviewer's token" {
       expect helpers.sign(ria, study).text_at("code") == "signed_off"
       expect helpers.set_rate(ann, 1, [study]).text_at("code") == "signed_off"
       expect helpers.set_rate(ann, 1, [helpers.add_study(ann, [1])]).status() == 200
+
+      doubling = helpers.basis_for([2], [helpers.times(2, 2)])
+      for outsider in [ann, ria, anonymous()] { _ = doubling.preview(outsider) }
     },
   )
 }

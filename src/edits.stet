@@ -19,7 +19,7 @@ pub fn add_routes(edit router: http.Router<User>) {
   router.with(heavy, group => group.change("POST /tables/:id/edits", edit_table))
 }
 
-type Chosen = Set<StudyId> where not it.is_empty(), "must name a study"
+pub type Chosen = Set<StudyId> where not it.is_empty(), "must name a study"
 data NewEdit is Json { studies: Chosen, rates: Rates }
 
 pub type Outcome = unchanged | edited_in_place | copied

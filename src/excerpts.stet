@@ -1,6 +1,7 @@
 // The part of the library that a basis change looks at, as it was at one moment. Each link is here
 // once, since a list of every way from a study to each of 200 tables wouldn't fit in memory.
 import json { Json }
+import sql
 import ./access { SetId, StudyId, TableId }
 import ./rates { Rates }
 
@@ -59,4 +60,59 @@ pub fn Excerpt.tables_of_any(self, studies: Set<StudyId>) -> Set<TableId> {
   }
 
   used
+}
+
+// ## Reading one
+
+// `families` has each of the `roots` that exists, along with its copies that are in the excerpt.
+pub data Reading { excerpt: Excerpt, families: Map<TableId, Set<TableId>> }
+pub Reading is Json
+
+// Finds the `named` tables, and up to `max_copies` of the copies of `roots` that a chosen study
+// uses. This is one statement, so that a preview sees one moment. A snapshot would wait for a
+// connection behind the writes.
+pub fn query(
+  chosen: Set<StudyId>,
+  named: [TableId],
+  roots: [TableId] = [],
+  max_copies: Int = 0,
+) -> sql.Statement<json.AsText<Reading>> {
+  """
+    with recursive family (root, id) as (
+      select id, id from {access.rate_tables()} where id = any({roots})
+      union
+      select family.root, rate_table.id
+      from family join {access.rate_tables()} on rate_table.copied_from = family.id
+    ), chosen (id) as (
+      select unnest({chosen}::bigint[])
+    ), wanted (id) as (
+      select unnest({named}::bigint[])
+      union
+      (select distinct table_id from {access.set_tables()}
+       where table_id in (select id from family)
+         and set_id in (select set_id from {access.study_sets()} join chosen on chosen.id = study_id)
+       order by table_id limit {max_copies})
+    ), links as (
+      select holder.id,
+        array(select table_id from {access.set_tables()} where set_id = holder.id) as tables,
+        array(select study_id from {access.study_sets()}
+              where set_id = holder.id order by study_id) as studies
+      from (select distinct set_id as id
+            from {access.set_tables()} join wanted on wanted.id = table_id) holder
+    )
+    select json_build_object(
+      'excerpt', json_build_object(
+        'tables', array(
+          select json_build_array(id, json_build_object('name', name, 'rates', rates))
+          from {access.rate_tables()} join wanted using (id) order by id),
+        'sets', array(select to_json(links) from links order by id),
+        'studies', array(
+          select json_build_array(
+            id, json_build_object('revision', revision, 'is_signed', signed_at is not null))
+          from {access.studies()}
+          where id in (select id from chosen union select unnest(studies) from links))),
+      'families', array(
+        select json_build_array(root, array_agg(id))
+        from family join wanted using (id) group by root))
+    """
 }

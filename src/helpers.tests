@@ -1,5 +1,5 @@
 // What the scenes share. Each runs the real server beside an empty database.
-import json
+import json { Json }
 import sql
 import server/db { Schema }
 import server/scenarios { Reply, TestClient, as_user }
@@ -8,7 +8,7 @@ import ./access { Role }
 import ./database
 import ./main
 import ./rate_tables { RateTable }
-import ./rates { Rate, YearRate }
+import ./rates { Rate, Year, YearRate }
 
 pub const admin_token: Str = "the admin's token for tests"
 
@@ -85,4 +85,37 @@ pub fn ids_at(client: TestClient, path: Str) -> List<Int> {
 
 pub fn whole_library(client: TestClient) -> List<Text> {
   ["/tables", "/sets", "/studies"].map(path => copy client.get(path).body)
+}
+
+// ## The bodies of basis changes
+
+pub data SentChange {
+  table: Int,
+  with_copies: Bool? = none,
+  rates: List<YearRate>? = none,
+  multiply_by: Rate? = none,
+  years: List<Int>? = none,
+}
+
+pub SentChange is Json
+
+pub fn times(table_id: Int, factor: Rate, years: List<Int>? = none) -> SentChange {
+  SentChange { table: table_id, multiply_by: factor, years }
+}
+
+pub fn set_year(table_id: Int, year: Year, rate: Rate) -> SentChange {
+  SentChange { table: table_id, rates: [YearRate { year, rate }] }
+}
+
+pub fn SentChange.and_copies(self) -> SentChange { SentChange { ..self, with_copies: true } }
+
+pub data SentBasis { studies: List<Int>, changes: List<SentChange> }
+pub SentBasis is Json
+
+pub fn basis_for(studies: [Int], changes: [SentChange]) -> SentBasis {
+  SentBasis { studies: copy studies, changes: copy changes }
+}
+
+pub fn SentBasis.preview(self, client: TestClient) -> Reply {
+  client.post("/basis-changes/preview", json.encode(self))
 }

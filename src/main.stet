@@ -16,6 +16,7 @@ import ./rate_tables
 import ./assumption_sets
 import ./studies
 import ./edits
+import ./basis_changes
 
 // Only these write to the database. One that changes a study's rates has to raise its revision, so
 // have it check its rows as edit_table does.
@@ -35,6 +36,7 @@ fn add_routes(edit router: http.Router<User>) {
   assumption_sets.add_routes(edit router)
   studies.add_routes(edit router)
   edits.add_routes(edit router)
+  basis_changes.add_routes(edit router)
   router.health("/healthz", () => true)
 }
 

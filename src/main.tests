@@ -2,7 +2,8 @@
 import tasks
 import server/scenarios { Reply, TestClient, anonymous, kill, set_peer, start }
 import ./helpers {
-  add_account, add_set, add_study, add_table, ids_at, rates_of, set_rate, sign, with_server,
+  add_account, add_set, add_study, add_table, basis_for, ids_at, rates_of, set_rate, sign, times,
+  with_server,
 }
 import ./rates
 
@@ -104,11 +105,13 @@ test "whatever fails, an edit that's sent again with its key is made once, and w
 test "only analysts build and edit, only reviewers sign off, and strangers read nothing" {
   with_server(() => {
     clients = Role.all.map(role => add_account(role.name, role))
+    basis = `{"studies":[1],"changes":[{"table":1,"multiply_by":1}]}`
     writes = [
       (Role.analyst, "/tables", `{"name":"lapse","rates":[{"year":1,"rate":0.1}]}`, 201),
       (Role.analyst, "/sets", `{"name":"base","tables":[1]}`, 201),
       (Role.analyst, "/studies", `{"name":"term","sets":[1]}`, 201),
       (Role.analyst, "/tables/1/edits", `{"studies":[1],"rates":[{"year":1,"rate":0.5}]}`, 200),
+      (Role.analyst, "/basis-changes/preview", basis, 200),
       (Role.reviewer, "/studies/1/sign-off", `{"revision":2}`, 200),
     ]
     for (allowed, path, body, status) in writes {
@@ -205,6 +208,8 @@ test "with more slow writes than connections, each is made, and reads don't wait
         for path in ["/studies/1", "/studies/1/rates", "/tables/1/studies"] {
           expect rex.with_timeout(5s).get(path).status() == 200
         }
+
+        expect basis_for([1], [times(1, 2)]).preview(ann.with_timeout(5s)).status() == 200
       },
     )
   })

@@ -1,0 +1,106 @@
+// The routes that change many tables at once for chosen studies, and preview that.
+import error
+import format
+import json { Json }
+import sql
+import server/db
+import server/http
+import server/row
+import server/verbs { Verbs }
+import ./access { Previewer, TableId, User }
+import ./adjustments { Adjustment, Years }
+import ./basis { Change, Refusal, Request }
+import ./basis_planner { Plan }
+import ./basis_reports { Report, report }
+import ./edits { Chosen }
+import ./excerpts { Reading }
+import ./rates { Rate, Rates }
+
+pub fn add_routes(edit router: http.Router<User>) {
+  heavy = http.Options { time_limit: access.write_time_limit, cpu: 2s }
+  router.with(heavy, group => group.read("POST /basis-changes/preview", preview))
+}
+
+// ## The request
+
+// A null is refused, since a `years` or `check` that was taken as left out would change too much.
+data NewChange {
+  table: TableId,
+  with_copies: Bool = false,
+  rates: Rates?,
+  multiply_by: Rate?,
+  years: Years?,
+}
+  where (rates is none) != (multiply_by is none) and (rates is none or years is none),
+    "must have either rates, or multiply_by with any years"
+
+NewChange is Json { null_is_none = false }
+
+type NewChanges = List<NewChange> where 1 <= it.size <= 100
+data NewBasis { studies: Chosen, changes: NewChanges }
+NewBasis is Json { null_is_none = false }
+
+fn NewChange.adjustment(self) -> Adjustment {
+  if @rates is some(changes) { return :set(changes) }
+  :multiply(@multiply_by else panic("a change has rates or a factor"), @years)
+}
+
+fn NewBasis.query(self) -> sql.Statement<json.AsText<Reading>> {
+  excerpts.query(
+    @studies,
+    named: @changes.map(change => change.table),
+    roots: @changes.filter(change => change.with_copies).map(change => change.table),
+    max_copies: basis.max_tables + 1,
+  )
+}
+
+fn NewBasis.request(self, found: Reading) -> Request {
+  changes = @changes.map(change => {
+    family = if change.with_copies { found.families.get(change.table) } else { none }
+    Change { named: change.table, copies: family else Set(), adjustment: change.adjustment() }
+  })
+
+  Request { chosen: @studies, changes }
+}
+
+fn decide(found: Reading, new: NewBasis) -> Plan {
+  new_rates = basis.resolve(found.excerpt, new.request(found)) catch refusal {
+    fail explain(refusal)
+  }
+
+  basis_planner.plan_basis(found.excerpt, new.studies, new_rates)
+}
+
+fn explain(refusal: Refusal) -> error.Error {
+  match refusal {
+    :signed_off(study) => error.conflict("study {study.value} is signed off", code: "signed_off")
+    :reaches_nothing(id) => error.conflict(
+      "the change to table {id.value} reaches no table that a chosen study uses",
+      code: "table_not_used",
+    )
+    :left_out(study) =>
+      error.conflict("study {study.value} uses no table that's reached", code: "table_not_used")
+    :unknown_table(id) => error.new(422, "there's no table {id.value}", code: "unknown_table")
+    :too_many_tables =>
+      error.new(422, "the changes reach over {basis.max_tables} tables", code: "too_many_tables")
+    :reached_twice(id) =>
+      error.new(422, "two changes reach table {id.value}", code: "table_reached_twice")
+    :misfit(id, :unknown_year(year)) =>
+      error.new(422, "table {id.value} has no year {year}", code: "unknown_year")
+    :misfit(id, :out_of_range(year)) => error.new(
+      422,
+      "table {id.value} would have a rate that's out of range in year {year}",
+      code: "rate_out_of_range",
+    )
+  }
+}
+
+// ## The preview
+
+data Preview is Json { report: format.Flat<Report>, check: Text }
+
+fn preview(_: Previewer, new: NewBasis) -> Preview {
+  found = row.required(db.one(new.query())).value
+  shown = report(found.excerpt, decide(found, new))
+  Preview { check: shown.digest(), report: format.Flat(shown) }
+}

@@ -59,7 +59,9 @@ test "nobody else's replies depend on a reviewer's token" {
       expect helpers.set_rate(ann, 1, [helpers.add_study(ann, [1])]).status() == 200
 
       doubling = helpers.basis_for([2], [helpers.times(2, 2)])
-      for outsider in [ann, ria, anonymous()] { _ = doubling.preview(outsider) }
+      for outsider in [ann, ria, anonymous()] {
+        _ = (doubling.preview(outsider), doubling.apply(outsider))
+      }
     },
   )
 }

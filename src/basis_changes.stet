@@ -3,22 +3,25 @@ import error
 import format
 import json { Json }
 import sql
-import server/db
+import server/db { Tx }
 import server/http
 import server/row
 import server/verbs { Verbs }
-import ./access { Previewer, TableId, User }
+import ./access { Analyst, Previewer, TableId, User }
 import ./adjustments { Adjustment, Years }
 import ./basis { Change, Refusal, Request }
 import ./basis_planner { Plan }
-import ./basis_reports { Report, report }
+import ./basis_reports { Copies, Report, report }
 import ./edits { Chosen }
-import ./excerpts { Reading }
+import ./excerpts { Excerpt, Reading }
 import ./rates { Rate, Rates }
 
 pub fn add_routes(edit router: http.Router<User>) {
   heavy = http.Options { time_limit: access.write_time_limit, cpu: 2s }
-  router.with(heavy, group => group.read("POST /basis-changes/preview", preview))
+  router.with(heavy, group => {
+    group.read("POST /basis-changes/preview", preview)
+    group.change("POST /basis-changes", change_basis)
+  })
 }
 
 // ## The request
@@ -103,4 +106,42 @@ fn preview(_: Previewer, new: NewBasis) -> Preview {
   found = row.required(db.one(new.query())).value
   shown = report(found.excerpt, decide(found, new))
   Preview { check: shown.digest(), report: format.Flat(shown) }
+}
+
+// ## The change
+
+fn change_basis(analyst: Analyst, edit tx: Tx, new: NewBasis) -> Report {
+  found = row.required(tx.one(new.query())).value
+  plan = decide(found, new)
+  report(found.excerpt, plan, save(analyst, edit tx, found.excerpt, plan))
+}
+
+fn save(analyst: Analyst, edit tx: Tx, before: Excerpt, plan: Plan) -> Copies {
+  var tables = Map<TableId, TableId>()
+  for id, planned in plan.tables {
+    match planned.outcome {
+      :unchanged => {}
+      :edited_in_place => edits.overwrite_table(analyst, edit tx, id, planned.rates)
+      :copied => tables[id] = edits.copy_table(analyst, edit tx, id, planned.rates)
+    }
+  }
+
+  contested = Set.of(plan.sets_to_be(:copied, before))
+  sets = edits.move_to_empty_copies(analyst, edit tx, contested, plan.chosen)
+
+  (originals, copies) = (tables.keys(), tables.values())
+  tx.execute("""
+    insert into {analyst.set_tables()} (set_id, table_id)
+    select assumption_set.id,
+      coalesce(({copies}::bigint[])[array_position({originals}::bigint[], table_id)], table_id)
+    from {access.sets()} join {access.set_tables()} on set_table.set_id = assumption_set.copied_from
+    where assumption_set.id = any({sets.map(set => set.id)})
+    """)
+  tx.execute("""
+    update {analyst.set_tables()}
+    set table_id = ({copies}::bigint[])[array_position({originals}::bigint[], table_id)]
+    where table_id = any({originals}) and set_id = any({plan.sets_to_be(:relinked, before)})
+    """)
+  edits.raise_revisions(analyst, edit tx, plan.revised)
+  Copies { tables, sets: Map.of(sets, set => (set.copied_from, set.id)) }
 }

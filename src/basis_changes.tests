@@ -1,8 +1,9 @@
 import server/scenarios { Reply, TestClient }
 import ./helpers {
-  SentBasis, add_account, add_set, add_study, add_table, basis_for, refusal_in, set_year, sign,
-  times, whole_library, with_server,
+  SentBasis, add_account, add_set, add_study, add_table, basis_for, rates_of, refusal_in, set_rate,
+  set_rates, set_year, sign, times, whole_library, with_server,
 }
+import ./rates { YearRate }
 
 with scenarios
 
@@ -59,11 +60,117 @@ test "a preview has nulls for the records that would be new, and saves nothing" 
   })
 }
 
+// ## Making a change
+
+fn revisions(client: TestClient) -> List<Int> {
+  [a, b, c].map(study => client.get("/studies/{study}").int_at("revision"))
+}
+
+// A single edit, which copies Lapse to table 4 and Base to set 2.
+fn split_lapse(ann: TestClient, studies: [Int]) {
+  expect set_rates(ann, lapse, studies, [YearRate { year: 2, rate: 0.06 }]).int_at("table") == 4
+}
+
+test "a set is copied once for two tables, and a signed-off study keeps its rates" {
+  with_three_drafts((ann, rex) => {
+    expect sign(rex, c).status() == 200
+    (signed, next) =
+      (rex.get("/studies/3/rates"), rex.get("/studies/1/rates?limit=1").text_at("next"))
+
+    reply = basis_for([a, b], [times(lapse, 1.1), set_year(interest, 1, 0.025)]).apply(ann)
+    expect lines_of(reply) == [
+      "1 Lapse copied, [1,2] share 4 (1: 0.08 to 0.088, 2: 0.05 to 0.055)",
+      "2 Interest copied, [1,2] share 5 (1: 0.03 to 0.025)",
+      `copied [{"id":2,"copied_from":1}], relinked []`,
+    ]
+    expect rex.get("/sets/2").body == `{"id":2,"name":"Base","copied_from":1,"tables":[3,4,5]}`
+    expect revisions(rex) == [2, 2, 1] and rex.get("/studies/3/rates").body == signed.body
+    expect refusal_in(rex.get("/studies/1/rates?after={next}")).starts_with("409 stale_revision")
+  })
+}
+
+test "a change reaches a study's copy of its table only with copies" {
+  with_three_drafts((ann, _) => {
+    split_lapse(ann, [a])
+    expect refusal_of(ann, basis_for([a, b], [times(lapse, 1.1)]))
+      == "409 table_not_used: study 1 uses no table that's reached"
+
+    expect lines_of(basis_for([a, b], [times(lapse, 1.1).and_copies()]).apply(ann)) == [
+      "1 Lapse copied, [2] share 5 (1: 0.08 to 0.088, 2: 0.05 to 0.055)",
+      "4 Lapse edited_in_place, [1] share 4 (1: 0.08 to 0.088, 2: 0.06 to 0.066)",
+      `copied [{"id":3,"copied_from":1}], relinked []`,
+    ]
+    expect [a, b, c].map(study => rates_of(ann, study)) == [
+      "Expense 50, Interest 0.03, Lapse 0.088 0.066",
+      "Expense 50, Interest 0.03, Lapse 0.088 0.055",
+      "Expense 50, Interest 0.03, Lapse 0.08 0.05",
+    ]
+    expect revisions(ann) == [3, 2, 1]
+  })
+}
+
+test "equal tables aren't merged, and a set is relinked once for two tables" {
+  with_three_drafts((ann, _) => {
+    split_lapse(ann, [a])
+    expect lines_of(basis_for([a, b], [set_year(lapse, 2, 0.06).and_copies()]).apply(ann)) == [
+      "1 Lapse copied, [2] share 5 (2: 0.05 to 0.06)",
+      "4 Lapse unchanged, [1] share 4 ()",
+      `copied [{"id":3,"copied_from":1}], relinked []`,
+    ]
+    expect revisions(ann) == [2, 2, 1] and rates_of(ann, a) == rates_of(ann, b)
+
+    changes = [set_year(interest, 1, 0.025), set_year(expense, 1, 55)]
+    expect lines_of(basis_for([a], changes).apply(ann)) == [
+      "2 Interest copied, [1] share 6 (1: 0.03 to 0.025)",
+      "3 Expense copied, [1] share 7 (1: 50 to 55)",
+      "copied [], relinked [2]",
+    ]
+    expect revisions(ann) == [3, 2, 1]
+    expect rates_of(ann, a) == "Expense 55, Interest 0.025, Lapse 0.08 0.06"
+  })
+}
+
+test "a change reaches a copy of a copy, but never an original" {
+  with_three_drafts((ann, _) => {
+    split_lapse(ann, [a, b])
+    expect set_rate(ann, 4, [a], 0.1).int_at("table") == 5
+    expect lines_of(basis_for([a], [times(lapse, 2, [1]).and_copies()]).apply(ann))
+      == ["5 Lapse edited_in_place, [1] share 5 (1: 0.1 to 0.2)", "copied [], relinked []"]
+    expect rates_of(ann, a) == "Expense 50, Interest 0.03, Lapse 0.2 0.06"
+
+    expect refusal_of(ann, basis_for([a, b, c], [times(4, 2).and_copies()]))
+      == "409 table_not_used: study 3 uses no table that's reached"
+    expect refusal_of(ann, basis_for([a], [lapse, 4].map(id => times(id, 2).and_copies())))
+      == "422 table_reached_twice: two changes reach table 5"
+  })
+}
+
+test "products are rounded, and a retry doesn't multiply again" {
+  with_three_drafts((ann, _) => {
+    numbers: List<Rate> = [0.000000005, -0.000000005, 0.123456789, 0]
+    entries = List.filled_by(4, i => YearRate { year: i + 1, rate: numbers[i] })
+    tiny = ann.post("/tables", json.object().put("name", "Tiny").put("rates", entries).finish())
+    study = add_study(ann, [add_set(ann, [tiny.int_at("id")])])
+
+    halving = basis_for([study], [times(tiny.int_at("id"), 0.5)])
+    retrying = ann.with_header("idempotency-key", "halve")
+    expect halving.preview(retrying).status() == 200  // This doesn't use the key up.
+    first = halving.apply(retrying)
+    expect lines_of(first)[0]
+      == "4 Tiny edited_in_place, [4] share 4 (1: 0.000000005 to 0.000000003, "
+        + "2: -0.000000005 to -0.000000003, 3: 0.123456789 to 0.061728395)"
+    expect halving.apply(retrying).body == first.body
+    expect rates_of(ann, study) == "Tiny 0.000000003 -0.000000003 0.061728395 0"
+    expect ann.get("/studies/{study}").int_at("revision") == 2
+  })
+}
+
 // ## Refusals
 
 fn refusal_of(ann: TestClient, sent: SentBasis) -> Text {
   before = whole_library(ann)
-  refusal = refusal_in(sent.preview(ann))
+  refusal = refusal_in(sent.apply(ann))
+  expect refusal_in(sent.preview(ann)) == refusal
   expect whole_library(ann) == before
   refusal
 }

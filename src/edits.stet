@@ -23,7 +23,8 @@ pub type Chosen = Set<StudyId> where not it.is_empty(), "must name a study"
 data NewEdit is Json { studies: Chosen, rates: Rates }
 
 pub type Outcome = unchanged | edited_in_place | copied
-data SetCopy is Row { id: SetId, copied_from: SetId }
+pub data SetCopy { id: SetId, copied_from: SetId }
+pub SetCopy is Row
 
 data Edited is Json {
   outcome: Outcome,
@@ -91,7 +92,7 @@ fn edit_table(analyst: Analyst, edit tx: Tx, id: TableId, new: NewEdit) -> Edite
     :split(split) => save_split(analyst, edit tx, id, split)
   }
 
-  tx.execute("update {analyst.studies()} set revision = revision + 1 where id = any({new.studies})")
+  raise_revisions(analyst, edit tx, new.studies)
 
   saved = read_back(edit tx, id, touched, edited)
   if not stored.is_as_planned(before, plan, saved) {
@@ -169,23 +170,23 @@ fn explain(refusal: Refusal) -> error.Error {
 }
 
 fn save_in_place(analyst: Analyst, edit tx: Tx, id: TableId, new_rates: Rates) -> Edited {
-  tx.must_change(
-    "update {analyst.rate_tables()} set rates = {json.AsText<Rates>(new_rates)} where id = {id}"
-  )
+  overwrite_table(analyst, edit tx, id, new_rates)
   Edited { outcome: :edited_in_place, table: id }
 }
 
 fn save_split(analyst: Analyst, edit tx: Tx, original: TableId, split: Split) -> Edited {
-  table_copy = row.required(tx.execute_one<TableId>("""
-    insert into {analyst.rate_tables()} (name, copied_from, rates)
-    select name, id, {json.AsText<Rates>(split.rates)}::jsonb from {access.rate_tables()}
-    where id = {original}
-    returning id
-    """))
-  copied_sets = copy_sets(analyst, edit tx, split.copied_sets, split.moved_studies)
+  table_copy = copy_table(analyst, edit tx, original, split.rates)
+  copied_sets = move_to_empty_copies(analyst, edit tx, split.copied_sets, split.moved_studies)
+  new_sets = copied_sets.map(set => set.id)
+  tx.execute("""
+    insert into {analyst.set_tables()} (set_id, table_id)
+    select assumption_set.id, set_table.table_id
+    from {access.sets()} join {access.set_tables()} on set_table.set_id = assumption_set.copied_from
+    where assumption_set.id = any({new_sets})
+    """)
 
   relinked_sets = split.relinked_sets.keys()
-  changing = relinked_sets + copied_sets.map(set => set.id)
+  changing = relinked_sets + new_sets
   tx.execute("""
     update {analyst.set_tables()} set table_id = {table_copy}
     where table_id = {original} and set_id = any({changing})
@@ -193,8 +194,26 @@ fn save_split(analyst: Analyst, edit tx: Tx, original: TableId, split: Split) ->
   Edited { outcome: :copied, table: table_copy, copied_sets, relinked_sets }
 }
 
-// Makes one copy of each set, which shares all of its tables, and moves `studies` to the copies.
-fn copy_sets(
+// ## Writes that a basis change makes too
+
+pub fn overwrite_table(analyst: Analyst, edit tx: Tx, id: TableId, new_rates: Rates) {
+  tx.must_change(
+    "update {analyst.rate_tables()} set rates = {json.AsText<Rates>(new_rates)} where id = {id}"
+  )
+}
+
+pub fn copy_table(analyst: Analyst, edit tx: Tx, original: TableId, new_rates: Rates) -> TableId {
+  row.required(tx.execute_one<TableId>("""
+    insert into {analyst.rate_tables()} (name, copied_from, rates)
+    select name, id, {json.AsText<Rates>(new_rates)}::jsonb from {access.rate_tables()}
+    where id = {original}
+    returning id
+    """))
+}
+
+// Makes one copy of each set, and moves `studies` to the copies. The caller gives them their
+// tables.
+pub fn move_to_empty_copies(
   analyst: Analyst,
   edit tx: Tx,
   originals: Set<SetId>,
@@ -207,15 +226,13 @@ fn copy_sets(
     """)
   (ids, sources) = (copies.map(set => set.id), copies.map(set => set.copied_from))
   tx.execute("""
-    insert into {analyst.set_tables()} (set_id, table_id)
-    select assumption_set.id, set_table.table_id
-    from {access.sets()} join {access.set_tables()} on set_table.set_id = assumption_set.copied_from
-    where assumption_set.id = any({ids})
-    """)
-  tx.execute("""
     update {analyst.study_sets()}
     set set_id = ({ids}::bigint[])[array_position({sources}::bigint[], set_id)]
     where set_id = any({originals}) and study_id = any({studies})
     """)
   copies
+}
+
+pub fn raise_revisions(analyst: Analyst, edit tx: Tx, studies: Set<StudyId>) {
+  tx.execute("update {analyst.studies()} set revision = revision + 1 where id = any({studies})")
 }

@@ -119,3 +119,7 @@ pub fn basis_for(studies: [Int], changes: [SentChange]) -> SentBasis {
 pub fn SentBasis.preview(self, client: TestClient) -> Reply {
   client.post("/basis-changes/preview", json.encode(self))
 }
+
+pub fn SentBasis.apply(self, client: TestClient) -> Reply {
+  client.post("/basis-changes", json.encode(self))
+}

@@ -28,6 +28,7 @@ claim never uses Db.write except [
   studies.add_study,
   studies.sign_off,
   edits.edit_table,
+  basis_changes.change_basis,
 ]
 
 fn add_routes(edit router: http.Router<User>) {

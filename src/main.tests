@@ -112,6 +112,7 @@ test "only analysts build and edit, only reviewers sign off, and strangers read 
       (Role.analyst, "/studies", `{"name":"term","sets":[1]}`, 201),
       (Role.analyst, "/tables/1/edits", `{"studies":[1],"rates":[{"year":1,"rate":0.5}]}`, 200),
       (Role.analyst, "/basis-changes/preview", basis, 200),
+      (Role.analyst, "/basis-changes", basis, 200),
       (Role.reviewer, "/studies/1/sign-off", `{"revision":2}`, 200),
     ]
     for (allowed, path, body, status) in writes {

@@ -40,7 +40,7 @@ data NewChange {
 NewChange is Json { null_is_none = false }
 
 type NewChanges = List<NewChange> where 1 <= it.size <= 100
-data NewBasis { studies: Chosen, changes: NewChanges }
+data NewBasis { studies: Chosen, changes: NewChanges, check: Text? }
 NewBasis is Json { null_is_none = false }
 
 fn NewChange.adjustment(self) -> Adjustment {
@@ -66,12 +66,26 @@ fn NewBasis.request(self, found: Reading) -> Request {
   Request { chosen: @studies, changes }
 }
 
+// Both routes go through this, so a preview is refused just when its basis change would be.
 fn decide(found: Reading, new: NewBasis) -> Plan {
+  claim if succeeds and new.check is some(sent) { sent == report(found.excerpt, result).digest() }
+
   new_rates = basis.resolve(found.excerpt, new.request(found)) catch refusal {
-    fail explain(refusal)
+    // Only a preview that wasn't refused has a check.
+    fail if new.check is none { explain(refusal) } else { stale_preview() }
   }
 
-  basis_planner.plan_basis(found.excerpt, new.studies, new_rates)
+  plan = basis_planner.plan_basis(found.excerpt, new.studies, new_rates)
+  if new.check is some(sent) and sent != report(found.excerpt, plan).digest() {
+    fail stale_preview()
+  }
+
+  plan
+}
+
+// This leaves out the current check, so that nobody sends it with its preview unread.
+fn stale_preview() -> error.Error {
+  error.conflict("the preview would now be different, so look at a new one", code: "stale_preview")
 }
 
 fn explain(refusal: Refusal) -> error.Error {

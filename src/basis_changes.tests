@@ -227,9 +227,75 @@ test "a malformed basis change gets 400" {
     ]
     bodies = bad_changes.map(change => "\{\"studies\":[1],\"changes\":[{change}]}")
       + ["[]", "[1,1]"].map(studies => "\{\"studies\":{studies},\"changes\":[{good}]}")
+      + ["null", "1"].map(sent => "\{\"studies\":[1],\"changes\":[{good}],\"check\":{sent}}")
       + [json.encode(basis_for([a], List.filled(101, times(lapse, 2))))]
     for body in bodies {
       expect ann.post("/basis-changes/preview", body).status() == 400
     }
+  })
+}
+
+// ## A preview's check
+
+fn expect_stale(ann: TestClient, sent: SentBasis) {
+  expect refusal_of(ann, sent).starts_with("409 stale_preview")
+  expect sent.apply(ann).body
+    == `{"error":"the preview would now be different, so look at a new one","code":"stale_preview"}`
+}
+
+test "a check holds for just as long as its preview would say the same, even past a restart" {
+  with_three_drafts((ann, _) => {
+    (sent, before) = (basis_for([a, b, c], [times(lapse, 1.1).and_copies()]), whole_library(ann))
+    first = sent.preview(ann)
+    expect first.text_at("tables.0.outcome") == "edited_in_place" and whole_library(ann) == before
+    d = add_study(ann, [base], "D")
+    expect_stale(ann, sent.checked_by(first))
+
+    second = sent.preview(ann)
+    expect lines_of(second) == [
+      "1 Lapse copied, [1,2,3] share null (1: 0.08 to 0.088, 2: 0.05 to 0.055)",
+      `copied [{"id":null,"copied_from":1}], relinked []`,
+    ]
+    expect set_rate(ann, expense, [a, b, c, d], 55).status() == 200
+    scenarios.kill()
+    scenarios.start([])
+
+    checked = sent.checked_by(second)
+    expect checked.preview(ann).body == second.body
+    expect checked.apply(ann).body
+      == second.body
+        .replace(`"result":null`, `"result":4`)
+        .replace(`"id":null`, `"id":2`)
+        .replace(",\"check\":{second.json_at("check")}", "")
+    expect_stale(ann, checked)
+    expect rates_of(ann, a) == "Expense 55, Interest 0.03, Lapse 0.088 0.055"
+  })
+}
+
+test "a check is stale while a rate that it showed is different, or once a study is signed off" {
+  with_three_drafts((ann, rex) => {
+    sent = basis_for([a, b], [set_year(lapse, 1, 0.5)])
+    checked = sent.checked_by(sent.preview(ann))
+    for made_up in ["", "0", "é"] { expect_stale(ann, SentBasis { ..sent, check: made_up }) }
+
+    expect set_rate(ann, lapse, [a, b, c], 0.09).status() == 200
+    expect_stale(ann, checked)
+    expect set_rate(ann, lapse, [a, b, c], 0.08).status() == 200
+    expect checked.preview(ann).status() == 200
+    expect sign(rex, b, revision: 3).status() == 200
+    expect_stale(ann, checked)
+  })
+}
+
+test "a check doesn't depend on what its preview left out, on the wording or on who sends it" {
+  with_three_drafts((ann, rex) => {
+    shown = basis_for([a, b], [times(lapse, 2, [1]), times(expense, 2)]).preview(ann)
+    expect set_rates(ann, lapse, [a, b, c], [YearRate { year: 2, rate: 0.06 }]).status() == 200
+    expect sign(rex, add_study(ann, [base])).status() == 200
+
+    expect_stale(ann, basis_for([a], [times(lapse, 2, [1]), times(expense, 2)]).checked_by(shown))
+    reworded = basis_for([b, a], [set_year(expense, 1, 100), times(lapse, 2, [1]).and_copies()])
+    expect reworded.checked_by(shown).apply(add_account("amy", :analyst)).status() == 200
+    expect rates_of(ann, a) == "Expense 100, Interest 0.03, Lapse 0.16 0.06"
   })
 }

@@ -109,7 +109,7 @@ pub fn set_year(table_id: Int, year: Year, rate: Rate) -> SentChange {
 
 pub fn SentChange.and_copies(self) -> SentChange { SentChange { ..self, with_copies: true } }
 
-pub data SentBasis { studies: List<Int>, changes: List<SentChange> }
+pub data SentBasis { studies: List<Int>, changes: List<SentChange>, check: Text? = none }
 pub SentBasis is Json
 
 pub fn basis_for(studies: [Int], changes: [SentChange]) -> SentBasis {
@@ -122,4 +122,8 @@ pub fn SentBasis.preview(self, client: TestClient) -> Reply {
 
 pub fn SentBasis.apply(self, client: TestClient) -> Reply {
   client.post("/basis-changes", json.encode(self))
+}
+
+pub fn SentBasis.checked_by(self, shown: Reply) -> SentBasis {
+  SentBasis { ..self, check: shown.text_at("check") }
 }

@@ -206,3 +206,11 @@ StudySets is tables.Shared { name = "study_set" }
 pub fn study_sets() -> sql.Rows<StudySets> { StudySets.rows().read_only() }
 
 pub fn Analyst.study_sets(self) -> sql.Writable<StudySets, sql.Everyone> { StudySets.rows() }
+
+// ## Replies that are kept for retries
+// A row is only found by the id that its caller's idempotency key remembers.
+
+pub type KeptReplies {}
+KeptReplies is tables.Shared { name = "kept_reply" }
+
+pub fn Analyst.kept_replies(self) -> sql.Writable<KeptReplies, sql.Everyone> { KeptReplies.rows() }

@@ -14,13 +14,14 @@ import ./basis_planner { Plan }
 import ./basis_reports { Copies, Report, report }
 import ./edits { Chosen }
 import ./excerpts { Excerpt, Reading }
+import ./large_replies
 import ./rates { Rate, Rates }
 
 pub fn add_routes(edit router: http.Router<User>) {
   heavy = http.Options { time_limit: access.write_time_limit, cpu: 2s }
   router.with(heavy, group => {
     group.read("POST /basis-changes/preview", preview)
-    group.change("POST /basis-changes", change_basis)
+    large_replies.change(edit group, "POST /basis-changes", change_basis)
   })
 }
 

@@ -156,5 +156,14 @@ pub Migrations is db.Schema {
       "rate_table",
       "not exists (select 1 from rate_table where id = old.id)",
     ),
+    db.step(
+      "create_kept_reply",
+      """
+        create table kept_reply (
+          id bigserial primary key,
+          body text not null,
+          kept_at timestamptz not null default now())
+        """,
+    ),
   ]
 }

@@ -17,6 +17,7 @@ import ./assumption_sets
 import ./studies
 import ./edits
 import ./basis_changes
+import ./large_replies
 
 // Only these write to the database. One that changes a study's rates has to raise its revision, so
 // have it check its rows as edit_table does.
@@ -29,6 +30,7 @@ claim never uses Db.write except [
   studies.sign_off,
   edits.edit_table,
   basis_changes.change_basis,
+  large_replies.keep,
 ]
 
 fn add_routes(edit router: http.Router<User>) {

@@ -55,6 +55,10 @@ spec fn is_true_of(reason: Refusal, found: Excerpt, wanted: Request) -> Bool {
   }
 }
 
+pub spec fn is_allowed(found: Excerpt, wanted: Request) -> Bool {
+  every reason: Refusal { not is_true_of(reason, found, wanted) }
+}
+
 // `new_rates` has just the tables that are reached, each adjusted as its change asks.
 pub spec fn is_as_asked(found: Excerpt, wanted: Request, new_rates: Map<TableId, Rates>) -> Bool {
   (every id: TableId { new_rates.has(id) == is_reached(found, wanted, id) })
@@ -139,10 +143,7 @@ fn adjust_table(found: Excerpt, wanted: Request, id: TableId) -> Rates {
 // Returns the new rates of each table that's reached, in the excerpt's order.
 pub fn resolve(found: Excerpt, wanted: Request) -> Map<TableId, Rates> {
   claim if fails reason { is_true_of(reason, found, wanted) }
-  claim if succeeds {
-    every reason: Refusal { not is_true_of(reason, found, wanted) }
-  }
-
+  claim if succeeds { is_allowed(found, wanted) }
   claim if succeeds { is_as_asked(found, wanted, result) }
 
   reached = reached_tables(found, wanted)

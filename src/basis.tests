@@ -9,7 +9,7 @@ fn separate_studies(count: Int) -> Excerpt {
   ids = List.filled_by(count, i => i + 1)
   Excerpt {
     tables: Map.of(ids, n => (TableId(n), Table { name: "lapse", rates: in_year_1(Rate(n)) })),
-    sets: ids.map(n => Links { id: SetId(n), tables: Set.of([TableId(n)]), studies: [StudyId(n)] }),
+    sets: ids.map(n => Links { id: SetId(n), tables: [TableId(n)], studies: [StudyId(n)] }),
     studies: Map.of(ids, n => (StudyId(n), Study { revision: 1, is_signed: false })),
   }
 }

@@ -3,7 +3,7 @@ import error
 import format
 import json { Json }
 import sql
-import server/db { Tx }
+import server/db { Db, Tx }
 import server/http
 import server/row
 import server/verbs { Verbs }
@@ -12,6 +12,7 @@ import ./adjustments { Adjustment, Years }
 import ./basis { Change, Refusal, Request }
 import ./basis_planner { Plan }
 import ./basis_reports { Copies, Report, report }
+import ./basis_stored { Asked, Saved }
 import ./edits { Chosen }
 import ./excerpts { Excerpt, Reading }
 import ./large_replies
@@ -67,8 +68,20 @@ fn NewBasis.request(self, found: Reading) -> Request {
   Request { chosen: @studies, changes }
 }
 
+spec fn resolved(found: Reading, new: NewBasis) -> Map<TableId, Rates> {
+  basis.resolve(found.excerpt, new.request(found)) catch _ { Map() }
+}
+
+spec fn is_right(plan: Plan, found: Reading, new: NewBasis) -> Bool {
+  basis.is_allowed(found.excerpt, new.request(found))
+    and basis.is_as_asked(found.excerpt, new.request(found), resolved(found, new))
+    and identical(plan.chosen, new.studies)
+    and plan.fits(found.excerpt, resolved(found, new))
+}
+
 // Both routes go through this, so a preview is refused just when its basis change would be.
 fn decide(found: Reading, new: NewBasis) -> Plan {
+  claim if succeeds { is_right(result, found, new) }
   claim if succeeds and new.check is some(sent) { sent == report(found.excerpt, result).digest() }
 
   new_rates = basis.resolve(found.excerpt, new.request(found)) catch refusal {
@@ -126,9 +139,43 @@ fn preview(_: Previewer, new: NewBasis) -> Preview {
 // ## The change
 
 fn change_basis(analyst: Analyst, edit tx: Tx, new: NewBasis) -> Report {
-  found = row.required(tx.one(new.query())).value
+  // It only succeeds if the rows that it read back keep the rules, for what was asked. Its reply
+  // and any check that was sent are both those of the plan that the rows were compared with.
+  claim if succeeds {
+    any decide(found, _) returned plan {
+      last read_back returned saved
+        and (any load returned loaded { identical(loaded, found) })
+        and is_right(plan, found, new)
+        and basis_stored.keeps_rules(
+          Asked { before: found.excerpt, chosen: new.studies, new_rates: resolved(found, new) },
+          saved,
+        )
+        and result == report(found.excerpt, plan, saved.copies)
+        and if new.check is some(sent) { sent == report(found.excerpt, plan).digest() }
+    }
+  }
+
+  // Nothing is written before it's decided, or after it's read back.
+  claim before Db.write { decide returned _ and not read_back called }
+
+  found = load(edit tx, new)
   plan = decide(found, new)
-  report(found.excerpt, plan, save(analyst, edit tx, found.excerpt, plan))
+  copies = save(analyst, edit tx, found.excerpt, plan)
+  saved = read_back(edit tx, new.studies, found.excerpt, copies)
+  if not basis_stored.is_as_planned(found.excerpt, plan, saved) {
+    fail error.other("the rows that a basis change saved aren't the ones that it planned")
+  }
+
+  spec asked = Asked { before: found.excerpt, chosen: new.studies, new_rates: resolved(found, new) }
+  proof basis_stored.planned_rows_keep_rules(asked, plan, saved)
+  report(found.excerpt, plan, saved.copies)
+}
+
+fn load(edit tx: Tx, new: NewBasis) -> Reading { row.required(tx.one(new.query())).value }
+
+fn read_back(edit tx: Tx, chosen: Chosen, before: Excerpt, copies: Copies) -> Saved {
+  tables = before.tables.keys() + copies.tables.values()
+  Saved { copies, after: row.required(tx.one(excerpts.query(chosen, tables))).value.excerpt }
 }
 
 fn save(analyst: Analyst, edit tx: Tx, before: Excerpt, plan: Plan) -> Copies {

@@ -21,12 +21,16 @@ pub type Fate = kept | relinked | copied
 
 pub fn Plan.fate(self, set: Links) -> Fate {
   must_change = set.studies.any(study => @chosen.has(study))
-    and @tables.any((id, planned) => planned.outcome == :copied and set.tables.has(id))
+    and set.tables.any(id => @tables.get(id) is some(planned) and planned.outcome == :copied)
   if not must_change { return :kept }
   if set.studies.all(study => @chosen.has(study)) { :relinked } else { :copied }
 }
 
 pub fn Plan.sets_to_be(self, fate: Fate, found: Excerpt) -> List<SetId> {
+  claim every id: SetId {
+    result.has(id) == any set in found.sets { set.id == id and @fate(set) == fate }
+  }
+
   found.sets.filter_map(set => if @fate(set) == fate { set.id } else { none })
 }
 
@@ -108,13 +112,21 @@ pub fn plan_basis(found: Excerpt, chosen: Set<StudyId>, new_rates: Map<TableId, 
   Plan { chosen, tables, revised: found.users_of_any(changed).intersection(chosen) }
 }
 
-// A set is copied just when one of its tables must change, and a chosen study and another use it.
+// One of the set's tables must change, and both a chosen study and another use the set.
+pub spec fn is_contested(
+  set: Links,
+  found: Excerpt,
+  chosen: Set<StudyId>,
+  new_rates: Map<TableId, Rates>,
+) -> Bool {
+  (any id in set.tables { is_changed(found, new_rates, id) })
+    and (any study in set.studies { chosen.has(study) })
+    and any study in set.studies { not chosen.has(study) }
+}
+
 pub proof fn copies_least(plan: Plan, found: Excerpt, new_rates: Map<TableId, Rates>, set: Links) {
   require plan.fits(found, new_rates) and found.sets.has(set)
-  claim (plan.fate(set) == :copied)
-    == ((any id in set.tables { is_changed(found, new_rates, id) })
-      and (any study in set.studies { plan.chosen.has(study) })
-      and any study in set.studies { not plan.chosen.has(study) })
+  claim (plan.fate(set) == :copied) == is_contested(set, found, plan.chosen, new_rates)
 }
 
 // `target` is what a single edit of this table would find.

@@ -6,7 +6,7 @@ fn in_year_1(rate: Rate) -> Rates { [YearRate { year: 1, rate }] }
 fn links(id: Int, tables: [Int], studies: [Int]) -> Links {
   Links {
     id: SetId(id),
-    tables: Set.of(tables.map(n => TableId(n))),
+    tables: tables.map(n => TableId(n)),
     studies: studies.map(n => StudyId(n)),
   }
 }

@@ -165,5 +165,9 @@ pub Migrations is db.Schema {
           kept_at timestamptz not null default now())
         """,
     ),
+    db.step(
+      "index_rate_table_by_original",
+      "create index concurrently if not exists rate_table_by_original on rate_table (copied_from)",
+    ),
   ]
 }

@@ -166,9 +166,11 @@ fn expect_rollback(ann: TestClient, table_id: Int, studies: [Int]) {
   since = checkpoint()
   expect set_rate(ann, table_id, studies).status() == 500
   expect since.was_logged("aren't the ones that it planned")
+  expect helpers.basis_for(studies, [helpers.times(table_id, 2)]).apply(ann).status() == 500
+  expect since.was_logged("a basis change saved aren't the ones that it planned")
 }
 
-test "an edit whose rows don't come out as planned is rolled back" {
+test "an edit or a basis change whose rows don't come out as planned is rolled back" {
   with_server(inserts: [slips], () => {
     ann = add_account("ann", :analyst)
     (lapse, mortality) = (add_table(ann), add_table(ann, "mortality"))

@@ -15,8 +15,8 @@ pub Excerpt is Json
 
 pub data Table { name: Text, rates: Rates }
 
-// A set, with all of its tables and all of its studies.
-pub data Links { id: SetId, tables: Set<TableId>, studies: List<StudyId> }
+// A set, with all of its tables and all of its studies, in order of id.
+pub data Links { id: SetId, tables: List<TableId>, studies: List<StudyId> }
 
 pub data Study { revision: Int, is_signed: Bool }
 
@@ -56,7 +56,7 @@ pub fn Excerpt.tables_of_any(self, studies: Set<StudyId>) -> Set<TableId> {
       used.has(id) == any study in studies { is_linked(@sets[..at], study, id) }
     }
 
-    if set.studies.any(study => studies.has(study)) { used.add_all(set.tables) }
+    if set.studies.any(study => studies.has(study)) { used.extend(set.tables) }
   }
 
   used
@@ -71,6 +71,8 @@ pub Reading is Json
 // Finds the `named` tables, and up to `max_copies` of the copies of `roots` that a chosen study
 // uses. This is one statement, so that a preview sees one moment. A snapshot would wait for a
 // connection behind the writes.
+// `used` goes through an array, since Postgres may run a join there once for each table of each
+// set.
 pub fn query(
   chosen: Set<StudyId>,
   named: [TableId],
@@ -83,18 +85,18 @@ pub fn query(
       union
       select family.root, rate_table.id
       from family join {access.rate_tables()} on rate_table.copied_from = family.id
-    ), chosen (id) as (
-      select unnest({chosen}::bigint[])
+    ), used (id) as (
+      select table_id from {access.set_tables()}
+      where set_id = any(array(
+        select distinct set_id from {access.study_sets()} where study_id = any({chosen})))
     ), wanted (id) as (
       select unnest({named}::bigint[])
       union
-      (select distinct table_id from {access.set_tables()}
-       where table_id in (select id from family)
-         and set_id in (select set_id from {access.study_sets()} join chosen on chosen.id = study_id)
-       order by table_id limit {max_copies})
+      (select id from family intersect select id from used order by id limit {max_copies})
     ), links as (
       select holder.id,
-        array(select table_id from {access.set_tables()} where set_id = holder.id) as tables,
+        array(select table_id from {access.set_tables()}
+              where set_id = holder.id order by table_id) as tables,
         array(select study_id from {access.study_sets()}
               where set_id = holder.id order by study_id) as studies
       from (select distinct set_id as id
@@ -110,7 +112,7 @@ pub fn query(
           select json_build_array(
             id, json_build_object('revision', revision, 'is_signed', signed_at is not null))
           from {access.studies()}
-          where id in (select id from chosen union select unnest(studies) from links))),
+          where id in (select unnest({chosen}::bigint[]) union select unnest(studies) from links))),
       'families', array(
         select json_build_array(root, array_agg(id))
         from family join wanted using (id) group by root))

@@ -1,9 +1,11 @@
 // Runs generated histories on the real server, and judges each edit by the spec's words, from what
 // the API shows before and after it. This calls none of the server's own code.
 import json { Json }
+import random
 import server/scenarios { Reply, TestClient }
 import ./helpers {
-  add_account, add_set, add_study, ids_at, refusal_in, set_rates, sign, with_server,
+  SentBasis, SentChange, add_account, add_set, add_study, basis_for, ids_at, refusal_in, set_rates,
+  sign, with_server,
 }
 import ./rates { Rate, Year, YearRate }
 
@@ -305,5 +307,252 @@ test "any history of edits keeps the spec's rules" (first_studies: [u8; 4], acti
     }
 
     check_lists(rex)
+  })
+}
+
+// ## A basis change, beside its edits one at a time
+
+type Factor = one | half | minus_three | zero | huge
+
+// With no factor, it sets the rates that `choice` gives.
+data ChangeChoice { choice: Choice, factor: Factor?, has_years: Bool, without_copies: [Bool; 2] }
+
+fn ChangeChoice.sent(self, named: SeenTable) -> SentChange {
+  listed = @choice.request(named, []).changes
+  plain = SentChange { table: named.id, with_copies: @without_copies != [true, true] }
+  multiply_by: Rate = match @factor else return SentChange { ..plain, rates: listed } {
+    :one => 1
+    :half => 0.5
+    :minus_three => -3
+    :zero => 0
+    :huge => 999_999.999999999
+  }
+
+  years = if @has_years { some(listed.map(entry => Int(entry.year))) } else { none }
+  SentChange { ..plain, multiply_by, years }
+}
+
+fn Library.is_reached(self, id: Int, change: SentChange) -> Bool {
+  if id == change.table { return true }
+  original = @tables.first_where(seen => seen.id == id)?.copied_from else return false
+  change.with_copies == true and @is_reached(original, change)
+}
+
+fn rates_for(target: SeenTable, change: SentChange) -> List<YearRate> {
+  factor = change.multiply_by else return change.rates else panic("it has one or the other")
+  target.rates
+    .filter(entry => change.years.map(years => years.has(entry.year)) else true)
+    .map(entry => {
+      exact = i128(entry.rate.units) * i128(factor.units)
+      units = exact / 1_000_000_000 + (exact % 1_000_000_000) / 500_000_000
+      YearRate { year: entry.year, rate: Rate.units(Int(units)) }
+    })
+}
+
+// The edits that the analyst would have had to work out by hand. A table that's reached twice has
+// two.
+fn Library.edits_for(self, sent: SentBasis) -> List<Request> {
+  var edits = List<Request>()
+  for target in @tables {
+    chosen = @users_of(target.id).filter(id => sent.studies.has(id))
+    for change in sent.changes {
+      if not chosen.is_empty() and @is_reached(target.id, change) {
+        edits.push(Request { target, chosen, changes: rates_for(target, change) })
+      }
+    }
+  }
+
+  edits
+}
+
+fn Library.refusal_codes(self, sent: SentBasis) -> List<Text> {
+  edits = @edits_for(sent)
+  var codes = List<Text>()
+  if @studies.any(study => sent.studies.has(study.id) and study.signed_by is not none) {
+    codes.push("signed_off")
+  }
+
+  if sent.studies.any(id => not edits.any(single => single.chosen.has(id)))
+      or sent.changes.any(change => @edits_for(basis_for(sent.studies, [change])).is_empty()) {
+    codes.push("table_not_used")
+  }
+
+  if Set.of(edits.map(single => single.target.id)).size < edits.size {
+    codes.push("table_reached_twice")
+  }
+
+  codes
+}
+
+// Gives each record that's new since `before` the negative of its original's id, since its own id
+// depends on the order of the edits.
+fn Library.renumbered(self, before: Library) -> Library {
+  table_ids = Map.of(@tables[before.tables.size..], seen => (seen.id, -(seen.copied_from else 0)))
+  set_ids = Map.of(@sets[before.sets.size..], seen => (seen.id, -(seen.copied_from else 0)))
+  tables = @tables.map(seen => SeenTable { ..seen, id: table_ids.get(seen.id) else seen.id })
+  sets = @sets.map(set => {
+    SeenSet { ..set, id: set_ids.get(set.id) else set.id, tables: renumber(set.tables, table_ids) }
+  })
+
+  Library {
+    tables: tables.sorted_by(seen => seen.id),
+    sets: sets.sorted_by(set => set.id),
+    studies: @studies.map(study => SeenStudy { ..study, sets: renumber(study.sets, set_ids) }),
+  }
+}
+
+fn renumber(ids: [Int], new_ids: Map<Int, Int>) -> List<Int> {
+  ids.map(id => new_ids.get(id) else id).sorted()
+}
+
+data SeenChange { year: Year, from: Rate, to: Rate }
+
+data SeenEntry is Json {
+  table: Int,
+  name: Text,
+  outcome: Text,
+  studies: List<Int>,
+  result: Int?,
+  rates: List<SeenChange>,
+}
+
+data SeenReport is Json {
+  tables: List<SeenEntry>,
+  copied_sets: List<SeenCopy>,
+  relinked_sets: List<Int>,
+}
+
+// What a reply has to say, going by how the library changed.
+fn true_report(before: Library, edits: [Request], after: Library) -> SeenReport {
+  tables = edits.map(single => {
+    was = single.target
+    made = after.tables[before.tables.size..].first_where(seen => seen.copied_from == was.id)?.id
+    var changed = List<SeenChange>()
+    for at, now in single.new_rates() {
+      if now != was.rates[at] {
+        changed.push(SeenChange { year: now.year, from: was.rates[at].rate, to: now.rate })
+      }
+    }
+
+    outcome = if changed.is_empty() {
+      "unchanged"
+    } else if made is none {
+      "edited_in_place"
+    } else {
+      "copied"
+    }
+
+    SeenEntry {
+      table: was.id,
+      name: was.name,
+      outcome,
+      studies: single.chosen,
+      result: made else was.id,
+      rates: changed,
+    }
+  })
+
+  SeenReport {
+    tables,
+    copied_sets: after.sets[before.sets.size..].map(set => SeenCopy {
+      id: set.id,
+      copied_from: set.copied_from,
+    }),
+    relinked_sets: before.sets.filter(set => not after.sets.has(set)).map(set => set.id),
+  }
+}
+
+// A preview has no new ids, and has a check.
+fn expect_same_but_for_nulls(shown: Reply, reply: Reply) {
+  done = json.decode<SeenReport>(reply.body)
+  var expected = copy reply.body
+  for entry in done.tables.filter(entry => entry.outcome == "copied") {
+    expected = expected.replace("\"result\":{json.encode(entry.result)},", `"result":null,`)
+  }
+
+  for set in done.copied_sets {
+    expected = expected.replace("\"id\":{set.id},", `"id":null,`)
+  }
+
+  expect shown.body.replace(",\"check\":{shown.json_at("check")}", "") == expected
+}
+
+data Past { sets: [u8; 4], studies: [u8; 5], edits: [Choice; 4], is_first_signed: Bool }
+
+fn Past.build(self) -> TestClient {
+  ann = add_account("ann", :analyst)
+  tables = ["lapse", "death", "cost"].map(name => add_table(ann, name, [0, 1, 2]))
+  sets = @sets.map(choice => add_set(ann, some_of(tables, choice), "set {choice}"))
+  for choice in @studies { _ = add_study(ann, some_of(sets, choice)) }
+  for choice in @edits {
+    library = look(ann)
+    target = choice.target(library)
+    single = choice.request(target, library.users_of(target.id))
+    _ = set_rates(ann, target.id, single.chosen, single.changes)
+  }
+
+  if @is_first_signed {
+    expect sign(add_account("rex", :reviewer), 1, look(ann).studies[0].revision).status() == 200
+  }
+
+  ann
+}
+
+// Most changes name an original, and few name the signed-off study, so that few are refused.
+fn basis_from(library: Library, who: u8, which: u8, choices: [ChangeChoice; 3]) -> SentBasis {
+  studies = library.studies.filter(study => study.signed_by is none or who >= 240)
+  changes = some_of([0, 1, 2], which).map(at => {
+    wanted = choices[at]
+    wanted.sent(
+      if wanted.choice.which >= 200 { wanted.choice.target(library) } else { library.tables[at] }
+    )
+  })
+
+  basis_for(some_of(studies.map(study => study.id), who).reversed(), changes)
+}
+
+test "a basis change does what its preview showed, and what its edits would do in any order" (
+  past: Past,
+  who: u8,
+  which: u8,
+  choices: [ChangeChoice; 3],
+  order: u64,
+) {
+  var changed: Library? = none
+  with_server(() => {
+    ann = past.build()
+    before = look(ann)
+    sent = basis_from(before, who, which, choices)
+    (shown, codes) = (sent.preview(ann), before.refusal_codes(sent))
+    if not codes.is_empty() {
+      expect codes.has(shown.text_at("code")) and sent.apply(ann).body == shown.body
+      expect look(ann) == before
+      return
+    }
+
+    reply = sent.checked_by(shown).apply(ann)
+    after = look(ann)
+    expect reply.body == json.encode(true_report(before, before.edits_for(sent), after))
+    expect_same_but_for_nulls(shown, reply)
+    changed = after.renumbered(before)
+  })
+
+  by_basis = changed else return
+  with_server(() => {
+    ann = past.build()
+    before = look(ann)
+    var edits = before.edits_for(basis_from(before, who, which, choices)), rng = random.new(order)
+    rng.shuffle(edit edits)
+    for single in edits {
+      expect set_rates(ann, single.target.id, single.chosen, single.changes).status() == 200
+    }
+
+    // Each edit raises a revision, where a basis change raises it just once.
+    var by_edits = look(ann).renumbered(before)
+    for at, study in before.studies {
+      by_edits.studies[at].revision = min(by_edits.studies[at].revision, study.revision + 1)
+    }
+
+    expect by_basis == by_edits
   })
 }

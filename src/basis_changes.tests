@@ -1,3 +1,4 @@
+import tasks
 import server/scenarios { Reply, TestClient }
 import ./helpers {
   SentBasis, add_account, add_set, add_study, add_table, basis_for, rates_of, refusal_in, set_rate,
@@ -297,5 +298,105 @@ test "a check doesn't depend on what its preview left out, on the wording or on 
     reworded = basis_for([b, a], [set_year(expense, 1, 100), times(lapse, 2, [1]).and_copies()])
     expect reworded.checked_by(shown).apply(add_account("amy", :analyst)).status() == 200
     expect rates_of(ann, a) == "Expense 100, Interest 0.03, Lapse 0.16 0.06"
+  })
+}
+
+// ## Callers who act at once
+
+// Each basis change sets two of A's rates to the revision that it makes.
+fn change_up_to(ann: TestClient, last_revision: Int) {
+  for revision in 2..=last_revision {
+    changes = [lapse, interest].map(id => set_year(id, 1, Rate(revision)).and_copies())
+    expect basis_for([a], changes).apply(ann).status() == 200
+  }
+}
+
+fn read_whole_basis(rex: TestClient) -> Int {
+  page = rex.get("/studies/1/rates")
+  revision = page.int_at("revision")
+  shown = [0, 1, 2].map(at => json.decode<Rate>(page.json_at("items.{at}.rates.0.rate")))
+  expect shown.map(plain).join(" ")
+    == if revision == 1 { "0.08 0.03 50" } else { "50 {revision} {revision}" }
+  revision
+}
+
+fn preview_whole_basis(ann: TestClient) -> Rate {
+  shown = basis_for([a], [lapse, interest].map(id => times(id, 0, [1]).and_copies())).preview(ann)
+  seen = json.decode<Report>(shown.body).tables
+    .map(entry => "{entry.outcome} {plain(entry.rates[0].from)}")
+  rate = json.decode<Rate>(shown.json_at("tables.0.rates.0.from"))
+  expect seen == ["copied 0.08", "copied 0.03"]
+    or seen == List.filled(2, "edited_in_place {plain(rate)}")
+  rate
+}
+
+test "through a stream of basis changes, no page or preview shows part of one" {
+  with_three_drafts((ann, rex) => {
+    scenarios.set_peer("sql", :slow(10ms))  // So reads come between a change's statements.
+    _ = tasks.all(
+      () => change_up_to(ann, 100),
+      () => {
+        while read_whole_basis(rex) < 100 {}
+      },
+      () => {
+        while preview_whole_basis(ann) < 100 {}
+      },
+    )
+  })
+}
+
+fn year_end() -> SentBasis {
+  basis_for([a, b], [times(lapse, 1.1).and_copies(), set_year(interest, 1, 0.025).and_copies()])
+}
+
+const old_basis: Str = "Expense 50, Interest 0.03, Lapse 0.08 0.05"
+const new_basis: Str = "Expense 50, Interest 0.025, Lapse 0.088 0.055"
+
+test "when a basis change races a sign-off, exactly one of them happens" {
+  with_three_drafts((ann, rex) => {
+    (changed, signed) =
+      simulate(only: [], () => tasks.all(() => year_end().apply(ann), () => sign(rex, b)))
+    is_signed = signed.status() == 200
+    if is_signed {
+      expect changed.text_at("code") == "signed_off"
+    } else {
+      expect changed.status() == 200 and signed.text_at("code") == "stale_revision"
+    }
+
+    for study in [a, b] {
+      expect rates_of(rex, study) == if is_signed { old_basis } else { new_basis }
+    }
+  })
+}
+
+test "when two analysts send one check at once, the rates are multiplied once" {
+  with_three_drafts((ann, _) => {
+    analysts = [copy ann, add_account("amy", :analyst)]
+    checked = year_end().checked_by(year_end().preview(ann))
+    statuses =
+      simulate(only: [], () => tasks.map_index(2, i => checked.apply(analysts[i]).status()))
+    expect statuses.sorted() == [200, 409]
+    expect rates_of(ann, a) == new_basis and revisions(ann) == [2, 2, 1]
+  })
+}
+
+test "a retry that's sent while its basis change is still running gets the same reply" {
+  with_three_drafts((ann, _) => {
+    retrying = ann.with_header("idempotency-key", "year end").with_timeout(10m)
+    scenarios.set_peer("sql", :slow(1s))
+    replies = tasks.map_index(2, _ => year_end().apply(retrying))
+    expect replies[0].status() == 200 and replies[1].body == replies[0].body
+    expect rates_of(ann, a) == new_basis
+  })
+}
+
+test "whatever fails, a basis change is whole or not there, and its retry makes it once" {
+  with_three_drafts((ann, _) => {
+    retrying = ann.with_header("idempotency-key", "year end")
+    _ = simulate(() => year_end().apply(retrying))
+    expect [old_basis, new_basis].has(rates_of(ann, b))
+    expect year_end().apply(retrying).text_at("tables.0.outcome") == "copied"
+    expect [a, b, c].map(study => rates_of(ann, study)) == [new_basis, new_basis, old_basis]
+    expect revisions(ann) == [2, 2, 1] and helpers.ids_at(ann, "/tables").size == 5
   })
 }

@@ -156,7 +156,7 @@ test "a slow edit is made, though others keep building and signing studies" {
   })
 }
 
-type Chore = new_table | new_set | new_study | sign_off | small_edit
+type Chore = new_table | new_set | new_study | sign_off | small_edit | basis_change
 
 // Table `id` has to be in the set with that id, which the study with that id uses.
 fn Chore.send(self, ann: TestClient, rex: TestClient, id: Int) -> Reply {
@@ -166,6 +166,7 @@ fn Chore.send(self, ann: TestClient, rex: TestClient, id: Int) -> Reply {
     :new_study => ann.post("/studies", `{"name":"new","sets":[1]}`)
     :sign_off => sign(rex, id)
     :small_edit => set_rate(ann, id, [id])
+    :basis_change => basis_for([id], [times(id, 2)]).apply(ann)
   }
 }
 

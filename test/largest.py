@@ -1,85 +1,9 @@
 #!/usr/bin/env python3
 """Runs the built server on its largest records, a widely shared table, and many edits at once."""
-import json
-import os
-import subprocess
 import threading
-import time
-import urllib.error
-import urllib.request
 from concurrent.futures import ThreadPoolExecutor
-from contextlib import contextmanager
 
-ADMIN = "the admin's token for this script"
-STUDIES = int(os.environ.get("STUDIES", 1000))
-
-
-def call(token, path, body=None, status=200):
-    request = urllib.request.Request(
-        os.environ["URL"] + path,
-        data=None if body is None else json.dumps(body, indent=2).encode(),
-        headers={"authorization": f"Bearer {token}", "content-type": "application/json"},
-    )
-    began = time.monotonic()
-    try:
-        reply = urllib.request.urlopen(request, timeout=150)
-    except urllib.error.HTTPError as refusal:
-        reply = refusal
-    with reply:
-        text = reply.read()
-    if (seconds := time.monotonic() - began) > 0.5:
-        print(f"{path} took {seconds:.1f} s", flush=True)
-    assert reply.status == status, (path, reply.status, text[:300])
-    return json.loads(text)
-
-
-def wait_until_up():
-    for _ in range(300):
-        try:
-            return urllib.request.urlopen(os.environ["URL"] + "/healthz", timeout=5).close()
-        except OSError:
-            time.sleep(0.1)
-    raise AssertionError("the server didn't start")
-
-
-def add(token, path, **fields):
-    return call(token, path, {"name": "é" * 200, **fields}, 201)["id"]
-
-
-def add_account(role):
-    return call(ADMIN, f"/accounts/{add(ADMIN, '/accounts', role=role)}/token", {}, 201)["token"]
-
-
-def all_pages(token, path):
-    page = call(token, path)
-    yield from page["items"]
-    while page.get("next"):
-        page = call(token, f"{path}?after={page['next']}")
-        yield from page["items"]
-
-
-def flat_rates(rate, years=1000):
-    return [{"year": year, "rate": rate} for year in range(years)]
-
-
-@contextmanager
-def colleagues_at_work(ann, rex):
-    """Meanwhile, others keep building and signing off studies that share nothing with the rest."""
-    own = add(ann, "/sets", tables=[add(ann, "/tables", rates=flat_rates(0, 1))])
-    studies, done = [], threading.Event()
-
-    def work():
-        while not done.wait(0.2):
-            studies.append(add(ann, "/studies", sets=[own]))
-            call(rex, f"/studies/{studies[-1]}/sign-off", {"revision": 1})
-
-    with ThreadPoolExecutor(1) as pool:
-        working = pool.submit(work)
-        try:
-            yield studies
-        finally:
-            done.set()
-        working.result()
+from served import STUDIES, add, all_pages, call, colleagues_at_work, flat_rates, running_server
 
 
 def largest_library(ann, rex):
@@ -167,18 +91,8 @@ def reads_during_edits(ann, rex):
             reader.result()
 
 
-with open("server.log", "w") as log:
-    settings = {**os.environ, "ADMIN_TOKEN": ADMIN}
-    server = subprocess.Popen([os.environ["PROGRAM"]], env=settings, stderr=log)
-try:
-    wait_until_up()
-    analyst, reviewer = add_account("analyst"), add_account("reviewer")
+with running_server() as (analyst, reviewer):
     largest_library(analyst, reviewer)
     more_than_a_page(analyst, reviewer)
     edits_at_once(analyst, reviewer)
     reads_during_edits(analyst, reviewer)
-finally:
-    server.terminate()
-    server.wait()
-    with open("server.log") as log:
-        print("".join(line for line in log if "audit:" not in line))

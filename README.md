@@ -8,6 +8,8 @@ A *study* uses *assumption sets*, and a set groups *rate tables*. An analyst cha
 - Otherwise the chosen studies share one new copy of it. Each of their sets that holds the table is relinked to the copy, unless another study uses that set too. Then the set is copied once, and the chosen studies move to its copy.
 - If the rates are already as asked, nothing happens.
 
+A *basis change* does that to many tables in one step, and can be previewed first.
+
 ## Running it
 
 `stet build` writes the program to tmp/main. Set DATABASE_URL to a database on Postgres 14 or later, where it creates its own tables. It listens on 127.0.0.1:8080, unless you set HOST or PORT.
@@ -40,6 +42,14 @@ post $ann /tables/1/edits '{"studies": [2], "rates": [{"year": 2, "rate": 0.06}]
 
 get $rex /studies/1/rates    # Year 2 is still 0.05.
 get $rex /tables/1/studies   # Only study 1 is left.
+
+# Raise lapses by 10% for study 2, which now has a copy of table 1.
+change='"studies": [2], "changes": [{"table": 1, "with_copies": true, "multiply_by": 1.1}]'
+preview=$(post $ann /basis-changes/preview "{$change}")
+echo "$preview"   # Table 2 would be edited in place, from 0.08 and 0.06 to 0.088 and 0.066.
+check=$(echo "$preview" | grep -o '"check":"[^"]*"')
+post $ann /basis-changes "{$change, $check}"   # Does just that.
+post $ann /basis-changes "{$change, $check}"   # Gets 409 stale_preview.
 ```
 
 ## Routes
@@ -52,7 +62,9 @@ get $rex /tables/1/studies   # Only study 1 is left.
 | `POST /sets` | Analyst | `name`, and 1 to 100 `tables` |
 | `POST /studies` | Analyst | `name`, and 1 to 100 `sets` |
 | `POST /tables/:id/edits` | Analyst | `studies`, and the `rates` to change. The `outcome` is `unchanged`, `edited_in_place` or `copied`, and `table` is the one that those studies now share |
-| `POST /studies/:id/sign-off` | Reviewer | The `revision` that came with the rates that you read. Each edit to a study's rates raises it |
+| `POST /basis-changes` | Analyst | `studies`, 1 to 100 `changes`, and optionally a preview's `check` |
+| `POST /basis-changes/preview` | Analyst | The same. It saves nothing, and gives the reply or refusal that the change would get, with a `check`, and null for each new id |
+| `POST /studies/:id/sign-off` | Reviewer | The `revision` that came with the rates that you read. Each edit or basis change that alters a study's rates raises it by one |
 | `GET /tables`, `/sets`, `/studies`, and each with `/:id` | Any account | The records. A copy has its original's id in `copied_from`. A study has its `revision`, and a `signed_by`, `signed_by_name` and `signed_at` that are null for a draft |
 | `GET /studies/:id/rates` | Any account | Each table that the study uses, with its rates. Every page has the `revision` that they belong to |
 | `GET /tables/:id/studies` | Any account | The studies that still share the table |
@@ -63,7 +75,17 @@ A list has up to 100 `items`, or `?limit=` of them. If it has a `next`, pass tha
 
 To retry a write safely, send an `Idempotency-Key` header.
 
-A refusal has an `error`, and changes nothing. These also have a `code`: `signed_off`, `stale_revision`, `table_not_used` and `token_is_a_setting` (409), and `unknown_table`, `unknown_set` and `unknown_year` (422).
+A refusal has an `error`, and changes nothing. These also have a `code`: `signed_off`, `stale_revision`, `stale_preview`, `table_not_used` and `token_is_a_setting` (409), and `unknown_table`, `unknown_set`, `unknown_year`, `table_reached_twice`, `rate_out_of_range` and `too_many_tables` (422).
+
+### Basis changes
+
+Each change has a `table`, and either `rates` or `multiply_by`. That multiplies all of the table's rates, or just those in `years`, and rounds each exact product to nine places, with halves away from zero.
+
+A change *reaches* its table if a chosen study uses it. With `"with_copies": true`, it also reaches each copy that a chosen study uses, at any depth. Every change has to reach a table, every chosen study has to use one that's reached, and no table may be reached twice. Up to 200 may be reached in all.
+
+The reply's `tables` has an entry for each, with its `table`, `name`, `outcome`, chosen `studies`, the `result` that they now share, and the `rates` that really changed, each as a `year`, `from` and `to`. `copied_sets` and `relinked_sets` are as in an edit.
+
+A basis change that has a `check` gets 409 `stale_preview`, unless its own preview would now say exactly what that one said.
 
 ## What's proved, checked and tested
 
@@ -84,28 +106,59 @@ A refusal has an `error`, and changes nothing. These also have a `code`: `signed
 
 Those proofs stop at the queries that read the rows, and at the edit's own list of the copies that it made. The check doesn't look at other tables' rates, at names, or at sets that hold neither the table nor its copy.
 
+**Proved** of the plan for a basis change (src/basis.stet, src/adjustments.stet and src/basis_planner.stet), given the tables, which of them are copies of which, and their links:
+
+- Just the tables that are reached get new rates. Those are the rates that were sent, or the exact products rounded as above, and the table's other rates stay.
+- Apart from its `check`, it's refused just when one of the reasons for refusing holds, and the reason that's given is true of the request.
+- A table or a set is copied just when it must change, and both a chosen study and another use it.
+- Each table has the outcome that a single edit of it would have, if that were made first. Of the sets that hold a copied table, the same ones are copied and relinked. That a whole series of edits ends the same is only tested.
+
+**Checked on every basis change.** It too reads its rows back, and is rolled back with 500 unless they're what the plan means. It's proved that none skips this, writes after it, or writes anything when it's refused. If it has a `check`, it only succeeds when that's the hash of this very plan's preview (src/basis_changes.stet). That two previews never have the same hash rests on SHA-256. In any rows which pass (src/basis_stored.stet):
+
+- Each chosen study has swapped every copied table for its one copy, and has the new rates. No study has otherwise gained or lost a table.
+- A table that another study uses is as it was.
+- A study's revision has risen by one if any of its rates changed, and otherwise hasn't.
+- The copies that it made are just those above.
+
+Those proofs stop at the query that reads the rows, and at the change's own list of its copies. That query reads the tables that are named, reached or made, the sets that hold them, and those sets' studies.
+
 **Proved** of the other routes:
 
 - A sign-off writes only after it has found the study unsigned, and at the revision that the reviewer sent.
 - If a page of a study's rates is given for another page's `next`, the two have the same study and revision. A page that has tables takes them and its revision from the same query. What that query finds is only tested.
-- The test for an analyst, or for a reviewer, admits just the callers with that role. They, and admins, are only admitted after the step that waits for their turn to write and checks their token again. The compiler checks that only the seven `POST` handlers write to the service's tables.
+- The test for an analyst, or for a reviewer, admits just the callers with that role. Except for a preview, they and admins are only admitted after the step that waits for their turn to write and checks their token again. The compiler checks that only eight `POST` handlers, and the step that keeps a reply for retries, write to the service's tables. The preview isn't one of them.
 
 **Checked by the database** at every commit, even another program's: a signed-off study, its sets, its tables and the links between them can't be changed, deleted or replaced, and it gains no link. That leaves out the signer's account, and an original that's only named in a `copied_from`. These rules stop mistakes, and not someone who means to get past them: anyone who may write to the database can skip them by changing a setting of their session. Nor does the database raise a draft's revision when another program changes its rates.
 
 **Only tested:**
 
-- The queries that find who uses a table, and the lists that the `GET` routes give.
-- That a valid edit passes its check, and leaves the rest of the library alone.
-- That a reply says what was done, and a refusal's words give the plan's reason.
+- The queries that find who uses a table and what its copies are, and the lists that the `GET` routes give.
+- That a valid edit or basis change passes its check, and leaves the rest of the library alone.
+- That a reply says what was done, a preview says what would be, and a refusal's words give the plan's reason.
+- That a basis change's body is read as it's meant, that no page or preview shows part of one, and that only a different preview makes a check stale.
 - That a page's rates are those of its revision, even during edits, that a reading misses no table, and that only a new revision interrupts it.
 - That a sign-off saves its signature, on just that study, and that a study's record shows its signer's current name and nothing else of the account.
 - Which role each route asks for, whose a token is, that a replaced one is refused, and that tokens stay out of the log, the database and others' replies.
 - That writes really take turns, that a slow edit gets through beside other writes, and that races, crashes and retries keep the rules.
 
-src/model.tests judges generated histories of edits, to any of a table's rates, by the spec's words.
+src/model.tests judges generated histories of edits, to any of a table's rates, by the spec's words. It also compares generated basis changes with their previews, and with their edits made one at a time in a random order.
 
 ## Speed
 
 An edit's time grows with the links that it moves. Moving 1,000 studies to 100 copied sets each took about 7 s, and 10,000 studies took 70 to 90 s. Writes take turns, so others wait for such an edit, but reads don't. A write is rolled back if it passes five minutes, counting that wait, or is still running about ten seconds after the server is told to stop.
 
 Even a small edit reads every link by which a study reaches the table, which takes about a second for each million. Two million fit in a request's memory. At three million, such as 30,000 studies that each have the table in 100 sets, an edit fails with 500 and changes nothing.
+
+These basis changes were timed on a slower machine, where that edit for 1,000 studies takes 16 s. The last three have 1,000 rates in each table, and change them all.
+
+| Basis change | Preview | Change | Reply |
+|-|-:|-:|-:|
+| 200 drafts, and 92 tables of 100 rates | 0.03 s | 0.1 s | 0.5 MB |
+| The same, beside 10,000 other studies and sets | 1 s | 2.5 s | 0.5 MB |
+| 1,000 drafts of one set each, and 200 tables | 0.5 s | 2 s | 12 MB |
+| 1,000 drafts of 100 sets each, and 200 tables | 1 s | 16 to 55 s | 13 MB |
+| 10,000 such drafts | 4 s | 7 s in place, or about 3 minutes if every set is copied | 22 MB |
+
+A basis change has an edit's five minutes, and other writes wait for it. It may have 100 changes and reach 200 tables, and its 2 MB body holds about 60,000 `rates` of nine places. Planning takes about a second for each 100 million ways from a study through a set to a table that's reached, which is what the last row has. At about twice that, the change or its preview fails with 500 and changes nothing.
+
+The reply to a basis change that has an `Idempotency-Key` is stored in the database. After 25 hours, the next such change clears it away.

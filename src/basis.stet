@@ -89,7 +89,8 @@ fn reached_tables(found: Excerpt, wanted: Request) -> List<TableId> {
   found.tables.keys().filter(id => used.has(id) and wanted.changes.any(change => change.covers(id)))
 }
 
-// Looks for the refusals that aren't about one reached table.
+// Looks for the refusals that aren't about one reached table. The steps rule each out in turn,
+// which spares the prover a long search.
 fn refusal(found: Excerpt, wanted: Request, reached: [TableId]) -> Refusal? {
   proved require reached == found.tables.keys().filter(id => is_reached(found, wanted, id))
   claim if result is some(reason) { is_true_of(reason, found, wanted) }
@@ -99,6 +100,7 @@ fn refusal(found: Excerpt, wanted: Request, reached: [TableId]) -> Refusal? {
     }
   }
 
+  prove every id: TableId { reached.has(id) == is_reached(found, wanted, id) }
   for id in wanted.chosen {
     if found.studies.get(id) is some(study) and study.is_signed { return :signed_off(id) }
   }
@@ -109,16 +111,20 @@ fn refusal(found: Excerpt, wanted: Request, reached: [TableId]) -> Refusal? {
 
   // This has to come before the rest, since an excerpt stops once it has too many tables.
   if reached.size > max_tables { return :too_many_tables }
+  prove not is_true_of(:too_many_tables, found, wanted)
 
   for change in wanted.changes {
     if not reached.any(id => change.covers(id)) { return :reaches_nothing(change.named) }
   }
+
+  prove every named: TableId { not is_true_of(:reaches_nothing(named), found, wanted) }
 
   users = found.users_of_any(Set.of(reached))
   for study in wanted.chosen {
     if not users.has(study) { return :left_out(study) }
   }
 
+  prove every study: StudyId { not is_true_of(:left_out(study), found, wanted) }
   none
 }
 

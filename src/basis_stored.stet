@@ -166,7 +166,6 @@ pub proof fn planned_rows_keep_rules(asked: Asked, plan: Plan, saved: Saved) {
   tables_keep_rules(asked, plan, saved)
   links_keep_rules(asked, plan, saved)
   set_copies_keep_rules(asked, plan, saved)
-  prove has_right_revisions(asked, saved)
 }
 
 proof fn tables_keep_rules(asked: Asked, plan: Plan, saved: Saved) {
@@ -179,8 +178,6 @@ proof fn tables_keep_rules(asked: Asked, plan: Plan, saved: Saved) {
   prove every id: TableId {
     if plan.tables.has(id) { asked.before.tables.has(id) }
   }
-
-  prove has_planned_copies(plan, saved)
 }
 
 proof fn set_copies_keep_rules(asked: Asked, plan: Plan, saved: Saved) {
@@ -197,11 +194,6 @@ proof fn set_copies_keep_rules(asked: Asked, plan: Plan, saved: Saved) {
 
   prove every id: SetId {
     saved.copies.sets.has(id) == plan.sets_to_be(:copied, asked.before).has(id)
-  }
-
-  prove every id: SetId {
-    saved.copies.sets.has(id)
-      == any set in asked.before.sets { set.id == id and plan.fate(set) == :copied }
   }
 }
 
@@ -233,14 +225,7 @@ proof fn set_loses_no_table(set: Links, asked: Asked, plan: Plan, saved: Saved) 
   claim keeps_its_tables(set, asked, saved)
 
   (original, moved) = (original_after(set, plan, saved), chosen_side(set, plan, saved))
-  prove every id in set.tables { moved.tables.has(saved.result_of(id)) }
-  prove every study in set.studies {
-    every id in set.tables {
-      if plan.fate(set) == :kept { table_for(study, id, asked, saved) == id }
-    }
-  }
 
-  prove every study in set.studies { moved.studies.has(study) == asked.chosen.has(study) }
   links_its_own(saved.after, original)
   if plan.fate(set) == :copied { links_its_own(saved.after, moved) }
 }
@@ -257,12 +242,9 @@ proof fn set_gains_no_table(now: Links, asked: Asked, plan: Plan, saved: Saved) 
   require has_planned_sets(asked.before, plan, saved) and saved.after.sets.has(now)
   claim is_accounted_for(now, asked, saved)
 
-  prove sets_after(asked.before, plan, saved).has(now)
-
   source = asked.before.sets.first_where(
     set => now == original_after(set, plan, saved) or now == chosen_side(set, plan, saved)
   )
-  prove source is not none
   if source is some(set) { becomes_accounted_for(set, now, asked, plan, saved) }
 }
 
@@ -286,7 +268,6 @@ proof fn becomes_accounted_for(set: Links, now: Links, asked: Asked, plan: Plan,
       any id in set.tables { held == saved.result_of(id) }
     }
   } else {
-    prove every study in now.studies { set.studies.has(study) }
     prove every study in now.studies {
       every id in now.tables {
         set.tables.has(id) and table_for(study, id, asked, saved) == id

@@ -1,7 +1,8 @@
 # Notes
 
 ## Open questions about the spec
-- **Should a basis change that has a `check` say why it can't be made any more?** If a chosen study was signed off after the preview, the preview would now be a refusal. So the change gets `stale_preview` and not `signed_off`, and a new preview gives the reason. The alternative is to give the reason at once.
+- **Should a table that a signed-off study uses be able to gain years?** The ticket gives the years to every study that uses the table, but rule 1 forbids that for one that's signed off. So the drafts get them in one shared copy, as in an edit for all of them, and the reply is that copy, with its new id. The signed-off studies keep the original. The alternative is to refuse, which would leave those drafts to be rebuilt.
+- **And if only signed-off studies use it?** No study could get the years, so a request that's otherwise good gets 409 `signed_off`, which the ticket doesn't list. Build a draft from their sets first. The alternative is a 200 with a copy that nothing uses, which would mislead someone who sends the original's id after the drafts have moved to a copy.
 
 ## Rules that must always hold
 1. A signed-off study always yields exactly the rates it had at signing.
@@ -15,6 +16,8 @@
 9. A basis change happens whole or not at all. Nobody can read or sign off a study that has only part of it.
 10. If I send a preview's check, I get exactly what that preview showed, or nothing changes.
 11. A basis change leaves the same rates and sharing as making its edits one at a time, in any order, and copies no more records.
+12. Adding years never alters or removes a rate that was already there.
+13. A request adds all of its years or none, and one that's refused changes nothing.
 
 ## Other rules
 - Names needn't be unique, and a copy keeps its original's name. Ids may have gaps.
@@ -23,11 +26,11 @@
 - A sign-off can't be undone. To carry on from a signed-off study, build a new one from its sets.
 - An edit names one table, by its id and never its name. A study that an earlier edit gave a copy no longer uses the original.
 - An edit or a basis change that names a signed-off study is refused even if it would change no rate.
-- A set that no study uses doesn't protect its tables, so it shows an edit that's made in place.
+- A set that no study uses doesn't protect its tables, so it shows an edit that's made in place, or years that are added in place. If the table is copied, it keeps the original.
 - A rate needn't be a chance, since interest and expenses are assumptions too.
-- Only an edit or a basis change alters a study's sets or a set's tables, and nothing is deleted.
+- Only an edit, a basis change or adding years alters a study's sets or a set's tables, and nothing is deleted.
 - A study may hold both a table and its copy, since two products may need different rates. It yields both, under one name.
-- If an edit or a basis change could be refused for several reasons, it's given one of them.
+- If an edit, a basis change or a request to add years could be refused for several reasons, it's given one of them.
 - A write that's already running when its token is replaced still finishes.
 - There's no quota on records, since every account belongs to the insurer's own staff.
 - An admin is trusted. They see each token that they hand out, and so could act as anyone.
@@ -38,6 +41,7 @@
 - A repeat of an `Idempotency-Key` gets the first reply word for word, for a day, even if a name in it has since been corrected. A basis change's reply is kept whatever its size. The repeat of an edit whose reply passed 1 MiB, which takes some 30,000 copied sets, gets 409 `already_done`.
 - A preview ignores an `Idempotency-Key`, and neither waits for writes nor holds them up.
 - A `check` stands for what its preview said, and not for who asked or how the request was worded. It never expires, and any other text gets `stale_preview`. A preview that's sent a `check` tests it as the basis change would.
+- A basis change that has a `check` gets `stale_preview` if its preview would now be refused, as when a chosen study has since been signed off. A new preview gives the reason.
 - A null in a basis change gets 400, since a `check` or `years` that was taken as left out would change more than was meant.
 - A chosen study that doesn't exist gets `table_not_used`.
 - A change with copies may name a table that no chosen study uses. That table isn't reached, and its copies still are.

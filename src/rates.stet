@@ -47,3 +47,28 @@ pub fn with_changes(current: Rates, changes: Rates) -> Rates {
 
   current.map(entry => changes.first_where(change => change.year == entry.year) else entry)
 }
+
+// ## Adding years
+
+// The most that `Rates` can hold.
+pub const max_rates = 1000
+
+// Returns a year that both `added` and the table have.
+pub fn existing_year(current: Rates, added: Rates) -> Year? {
+  (try added.first_where(new => current.any(entry => entry.year == new.year))).year
+}
+
+// `after` has every rate that was there, every one that's added and no other, in order of year.
+pub spec fn is_extended(before: [YearRate], added: [YearRate], after: [YearRate]) -> Bool {
+  (every entry in before { after.has(entry) })
+    and (every entry in added { after.has(entry) })
+    and (every entry in after { before.has(entry) or added.has(entry) })
+    and every i in 1..after.size { after[i - 1].year < after[i].year }
+}
+
+pub fn with_years(current: Rates, added: Rates) -> Rates {
+  proved require existing_year(current, added) is none and current.size + added.size <= max_rates
+  claim is_extended(current, added, result) and result.size == current.size + added.size
+
+  (current + added).sorted_by(entry => entry.year)
+}

@@ -157,8 +157,7 @@ pub proof fn agrees_with_an_edit(
   require plan.fits(found, new_rates) and plan.tables.get(id) == planned
   require is_same_table(target, found, id) and planner.is_allowed(target, wanted)
   require every study: StudyId { wanted.chosen.has(study) == planned.studies.has(study) }
-  require (planned.rates == target.rates)
-    == every change in wanted.changes { target.rates.has(change) }
+  require (planned.rates != target.rates) == planner.must_change(target, wanted)
   require identical(single, planner.plan_edit(target, wanted) catch _ { planner.Plan.unchanged })
   claim (planned.outcome == :unchanged) == (single is :unchanged)
   claim (planned.outcome == :copied) == (single is :split(_))

@@ -41,7 +41,11 @@ fn edit_table(analyst: Analyst, edit tx: Tx, id: TableId, new: NewEdit) -> Edite
         loaded == id
           and before.shared == shared
           and (last read_back returned found and identical(found, saved))
-          and stored.keeps_rules(before, Edit { chosen: new.studies, changes: new.rates }, saved)
+          and stored.keeps_rules(
+            before,
+            Edit { chosen: new.studies, change: :set_rates(new.rates) },
+            saved,
+          )
       }
     }
   }
@@ -66,7 +70,8 @@ fn edit_table(analyst: Analyst, edit tx: Tx, id: TableId, new: NewEdit) -> Edite
   // It never succeeds for a signed-off study or one that lacks the table, even to change nothing.
   claim if succeeds {
     any load(_, loaded) returned shared {
-      loaded == id and planner.is_allowed(shared, Edit { chosen: new.studies, changes: new.rates })
+      loaded == id
+        and planner.is_allowed(shared, Edit { chosen: new.studies, change: :set_rates(new.rates) })
     }
   }
 
@@ -78,7 +83,7 @@ fn edit_table(analyst: Analyst, edit tx: Tx, id: TableId, new: NewEdit) -> Edite
   }
 
   target = load(edit tx, id)
-  wanted = Edit { chosen: new.studies, changes: new.rates }
+  wanted = Edit { chosen: new.studies, change: :set_rates(new.rates) }
   plan = planner.plan_edit(target, wanted) catch refusal { fail explain(refusal) }
   touched = plan.touched_sets()
   prove every use in target.usage {
@@ -163,6 +168,11 @@ fn read_back(edit tx: Tx, id: TableId, touched: [SetId], edited: Edited) -> Save
 fn explain(refusal: Refusal) -> error.Error {
   match refusal {
     :unknown_year(year) => error.new(422, "the table has no year {year}", code: "unknown_year")
+    :year_exists(year) => error.new(422, "the table already has year {year}", code: "year_exists")
+    :too_many_rates =>
+      error.new(422, "the table would have over {rates.max_rates} rates", code: "too_many_rates")
+    :no_drafts =>
+      error.conflict("every study that uses this table is signed off", code: "signed_off")
     :signed_off(study) => error.conflict("study {study.value} is signed off", code: "signed_off")
     :table_not_used(study) =>
       error.conflict("study {study.value} doesn't use this table", code: "table_not_used")

@@ -11,9 +11,25 @@ pub Use is Row
 // The table that's being edited, with all of its uses.
 pub data SharedTable { rates: Rates, usage: List<Use> }
 
-pub data Edit { chosen: Set<StudyId>, changes: Rates }
+pub fn SharedTable.drafts(self) -> Set<StudyId> {
+  claim every study: StudyId {
+    result.has(study) == any use in @usage { use.study == study and not use.is_signed }
+  }
 
-pub type Refusal = unknown_year(Year) | signed_off(StudyId) | table_not_used(StudyId)
+  Set.of(@usage.filter(use => not use.is_signed).map(use => use.study))
+}
+
+pub type Change = set_rates(Rates) | add_years(Rates)
+
+pub data Edit { chosen: Set<StudyId>, change: Change }
+
+pub type Refusal =
+  | unknown_year(Year)
+  | year_exists(Year)
+  | too_many_rates
+  | signed_off(StudyId)
+  | table_not_used(StudyId)
+  | no_drafts
 
 pub type Plan = unchanged | in_place(Rates) | split(Split)
 
@@ -51,8 +67,18 @@ spec fn rates_after(plan: Plan, target: SharedTable, use: Use) -> Rates {
   }
 }
 
-spec fn must_change(target: SharedTable, wanted: Edit) -> Bool {
-  any change in wanted.changes { not target.rates.has(change) }
+pub spec fn is_applied(before: Rates, change: Change, after: Rates) -> Bool {
+  match change {
+    :set_rates(changes) => rates.is_changed(before, changes, after)
+    :add_years(added) => rates.is_extended(before, added, after)
+  }
+}
+
+pub spec fn must_change(target: SharedTable, wanted: Edit) -> Bool {
+  match wanted.change {
+    :set_rates(changes) => any change in changes { not target.rates.has(change) }
+    :add_years(_) => true
+  }
 }
 
 pub spec fn is_used_inside(target: SharedTable, wanted: Edit, set: SetId) -> Bool {
@@ -63,19 +89,38 @@ pub spec fn is_used_outside(target: SharedTable, wanted: Edit, set: SetId) -> Bo
   any use in target.usage { use.set == set and not wanted.chosen.has(use.study) }
 }
 
+spec fn has_only_signed_users(target: SharedTable) -> Bool {
+  not target.usage.is_empty() and every use in target.usage { use.is_signed }
+}
+
+spec fn fits(target: SharedTable, change: Change) -> Bool {
+  match change {
+    :set_rates(changes) => every entry in changes { rates.has_year(target.rates, entry.year) }
+    :add_years(added) => (every entry in added { not rates.has_year(target.rates, entry.year) })
+      and target.rates.size + added.size <= 1000
+      and not has_only_signed_users(target)
+  }
+}
+
 pub spec fn is_allowed(target: SharedTable, wanted: Edit) -> Bool {
-  (every change in wanted.changes { rates.has_year(target.rates, change.year) })
+  fits(target, wanted.change)
     and (every study in wanted.chosen {
       any use in target.usage { use.study == study }
     })
     and every use in target.usage { not (use.is_signed and wanted.chosen.has(use.study)) }
 }
 
-// The reason names a study or a year that the edit asked for, and what it says of that is so.
+// What the reason says is so, and any study or year that it names is one that the edit asked for.
 spec fn is_true_of(reason: Refusal, target: SharedTable, wanted: Edit) -> Bool {
   match reason {
-    :unknown_year(year) =>
-      rates.has_year(wanted.changes, year) and not rates.has_year(target.rates, year)
+    :unknown_year(year) => wanted.change is :set_rates(changes)
+      and rates.has_year(changes, year)
+      and not rates.has_year(target.rates, year)
+    :year_exists(year) => wanted.change is :add_years(added)
+      and rates.has_year(added, year)
+      and rates.has_year(target.rates, year)
+    :too_many_rates => wanted.change is :add_years(added) and target.rates.size + added.size > 1000
+    :no_drafts => wanted.change is :add_years(_) and has_only_signed_users(target)
     :signed_off(study) => wanted.chosen.has(study)
       and any use in target.usage { use.study == study and use.is_signed }
     :table_not_used(study) => wanted.chosen.has(study)
@@ -84,6 +129,23 @@ spec fn is_true_of(reason: Refusal, target: SharedTable, wanted: Edit) -> Bool {
 }
 
 // ## Making one
+
+fn misfit(target: SharedTable, change: Change) -> Refusal? {
+  match change {
+    :set_rates(changes) => :unknown_year(try rates.unknown_year(target.rates, changes))
+    :add_years(added) => {
+      if rates.existing_year(target.rates, added) is some(year) { return :year_exists(year) }
+      if target.rates.size + added.size > rates.max_rates { return :too_many_rates }
+
+      // The years could only go in a copy that no study would use.
+      if not target.usage.is_empty() and target.usage.all(use => use.is_signed) {
+        return :no_drafts
+      }
+
+      none
+    }
+  }
+}
 
 fn refusal(target: SharedTable, wanted: Edit) -> Refusal? {
   claim (result is none) == is_allowed(target, wanted)
@@ -98,7 +160,7 @@ fn refusal(target: SharedTable, wanted: Edit) -> Refusal? {
     if use.is_signed and wanted.chosen.has(use.study) { return :signed_off(use.study) }
   }
 
-  :unknown_year(try rates.unknown_year(target.rates, wanted.changes))
+  misfit(target, wanted.change)
 }
 
 pub fn plan_edit(target: SharedTable, wanted: Edit) -> Plan {
@@ -109,7 +171,7 @@ pub fn plan_edit(target: SharedTable, wanted: Edit) -> Plan {
   claim if succeeds {
     every use in target.usage {
       if wanted.chosen.has(use.study) {
-        rates.is_changed(target.rates, wanted.changes, rates_after(result, target, use))
+        is_applied(target.rates, wanted.change, rates_after(result, target, use))
       } else {
         rates_after(result, target, use) == target.rates and not reaches_copy(result, use)
       }
@@ -120,6 +182,13 @@ pub fn plan_edit(target: SharedTable, wanted: Edit) -> Plan {
   claim if succeeds {
     every use in target.usage {
       if use.is_signed { rates_after(result, target, use) == target.rates }
+    }
+  }
+
+  // Adding years takes no rate away from any study.
+  claim if succeeds and wanted.change is :add_years(_) {
+    every use in target.usage {
+      every entry in target.rates { rates_after(result, target, use).has(entry) }
     }
   }
 
@@ -157,7 +226,11 @@ pub fn plan_edit(target: SharedTable, wanted: Edit) -> Plan {
   }
 
   if refusal(target, wanted) is some(reason) { fail reason }
-  new_rates = rates.with_changes(target.rates, wanted.changes)
+  new_rates = match wanted.change {
+    :set_rates(changes) => rates.with_changes(target.rates, changes)
+    :add_years(added) => rates.with_years(target.rates, added)
+  }
+
   if new_rates == target.rates { return :unchanged }
 
   changing = sets_of(target.usage.filter(use => wanted.chosen.has(use.study)))

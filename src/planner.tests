@@ -6,7 +6,15 @@ fn studies(ids: [Int]) -> Set<StudyId> { Set.of(ids.map(id => StudyId(id))) }
 
 fn sets(ids: [Int]) -> Set<SetId> { Set.of(ids.map(id => SetId(id))) }
 
-// Plans a change to a table whose one rate is 0.1, in year 1. Each link is a study and a set.
+// A table whose one rate is 0.1, in year 1. Each link is a study and a set.
+fn shared_by(links: [(Int, Int)], signed: Int?) -> SharedTable {
+  usage = links.map(((study, set)) => {
+    Use { study: StudyId(study), set: SetId(set), revision: 1, is_signed: signed == study }
+  })
+
+  SharedTable { rates: in_year(1, 0.1), usage }
+}
+
 fn plan_for(
   links: [(Int, Int)],
   chosen: [Int],
@@ -14,14 +22,10 @@ fn plan_for(
   year: Year = 1,
   rate: Rate = 0.5,
 ) -> Plan {
-  usage = links.map(((study, set)) => {
-    Use { study: StudyId(study), set: SetId(set), revision: 1, is_signed: signed == study }
+  plan_edit(shared_by(links, signed), Edit {
+    chosen: studies(chosen),
+    change: :set_rates(in_year(year, rate)),
   })
-
-  plan_edit(
-    SharedTable { rates: in_year(1, 0.1), usage },
-    Edit { chosen: studies(chosen), changes: in_year(year, rate) },
-  )
 }
 
 test "a table that only the chosen studies use is edited in place" {
@@ -47,4 +51,36 @@ test "a refusal names its cause" {
   expect plan_for(links, [1, 3]) fails e and e == :table_not_used(StudyId(3))
   expect plan_for([], [1]) fails e and e == :table_not_used(StudyId(1))
   expect plan_for(links, [1], year: 2) fails :unknown_year(2)
+}
+
+// ## Adding years
+
+fn flat(first: Year, last: Year) -> Rates {
+  List.filled_by(last - first + 1, at => YearRate { year: first + at, rate: 0.1 })
+}
+
+fn plan_years(links: [(Int, Int)], added: Rates, signed: Int? = none) -> Plan {
+  target = shared_by(links, signed)
+  plan_edit(target, Edit { chosen: target.drafts(), change: :add_years(added) })
+}
+
+test "a table gains years in place if just drafts use it, or no study does" {
+  expect plan_years([(1, 10), (2, 10), (2, 20)], flat(2, 1000)) == :in_place(flat(1, 1000))
+  expect plan_years([], flat(0, 0)) == :in_place(flat(0, 1))
+}
+
+test "drafts gain years in a copy if a signed-off study uses the table too" {
+  expect plan_years([(1, 10), (2, 20), (3, 20), (3, 30)], flat(2, 3), signed: 3) == :split(Split {
+    rates: flat(1, 3),
+    relinked_sets: sets([10]),
+    copied_sets: sets([20]),
+    moved_studies: studies([1, 2]),
+  })
+}
+
+test "a fault in the years is given ahead of there being no draft to gain them" {
+  links = [(1, 10), (1, 20)]
+  expect plan_years(links, flat(0, 2), signed: 1) fails :year_exists(1)
+  expect plan_years(links, flat(2, 1001), signed: 1) fails :too_many_rates
+  expect plan_years(links, flat(2, 2), signed: 1) fails :no_drafts
 }

@@ -4,7 +4,6 @@
 import sql { Row }
 import ./access { SetId, TableId }
 import ./planner { Edit, Plan, SharedTable, Split, Use }
-import ./rates
 
 // A set that holds the table, whether or not a study uses it. Its other tables are only listed if
 // the edit copies it, relinks it or makes it, so that a small edit needn't read them all.
@@ -43,7 +42,7 @@ spec fn spares_others(before: Stored, wanted: Edit, saved: Saved) -> Bool {
 // led to the original, or that set's copy, and has a new revision.
 spec fn reaches_chosen(before: Stored, wanted: Edit, saved: Saved) -> Bool {
   edited = edited_table(saved).shared
-  rates.is_changed(before.shared.rates, wanted.changes, edited.rates)
+  planner.is_applied(before.shared.rates, wanted.change, edited.rates)
     and every use in before.shared.usage {
       if wanted.chosen.has(use.study) {
         any now in edited.usage {

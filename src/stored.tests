@@ -14,8 +14,8 @@ fn stored(rate: Rate, links: [(Int, Int, Int)], sets: [Int]) -> Stored {
 }
 
 fn plan_for(before: Stored, chosen: [Int]) -> Plan {
-  changes: rates.Rates = [YearRate { year: 1, rate: 0.5 }]
-  planner.plan_edit(before.shared, Edit { chosen: Set.of(chosen.map(id => StudyId(id))), changes })
+  change = planner.Change.set_rates([YearRate { year: 1, rate: 0.5 }])
+  planner.plan_edit(before.shared, Edit { chosen: Set.of(chosen.map(id => StudyId(id))), change })
 }
 
 test "an edit in place passes only with its new rates and revisions" {

@@ -61,6 +61,7 @@ test "nobody else's replies depend on a reviewer's token" {
       doubling = helpers.basis_for([2], [helpers.times(2, 2)])
       for outsider in [ann, ria, anonymous()] {
         _ = (doubling.preview(outsider), doubling.apply(outsider))
+        _ = helpers.add_year(outsider, 2, 3, 0.3)
       }
     },
   )

@@ -1,6 +1,6 @@
 // The route that changes a table's rates for chosen studies. It finds who uses the table, has
 // planner.stet decide what to copy, carries that out, and has stored.stet check the rows that were
-// saved, all in one transaction.
+// saved, all in one transaction. added_years.stet takes the same steps.
 import error
 import json { Json }
 import sql { Row }
@@ -9,7 +9,7 @@ import server/http
 import server/row
 import server/verbs { Verbs }
 import ./access { Analyst, SetId, StudyId, TableId, User }
-import ./planner { Edit, Refusal, SharedTable, Split, Use }
+import ./planner { Audience, Change, Edit, Refusal, SharedTable, Split, Use }
 import ./rate_tables { RateTable }
 import ./rates { Rates }
 import ./stored { Holder, Saved, Stored }
@@ -26,7 +26,7 @@ pub type Outcome = unchanged | edited_in_place | copied
 pub data SetCopy { id: SetId, copied_from: SetId }
 pub SetCopy is Row
 
-data Edited is Json {
+pub data Edited is Json {
   outcome: Outcome,
   table: TableId,  // The one that the chosen studies now share.
   copied_sets: List<SetCopy> = [],
@@ -34,6 +34,27 @@ data Edited is Json {
 }
 
 fn edit_table(analyst: Analyst, edit tx: Tx, id: TableId, new: NewEdit) -> Edited {
+  claim never uses Db.write except [make_edit]
+  claim make_edit.calls.size == 1
+  claim if succeeds {
+    any make_edit(_, _, target, audience, change) returned edited {
+      target == id
+        and identical(audience, :named(new.studies))
+        and change == :set_rates(new.rates)
+        and result == edited
+    }
+  }
+
+  make_edit(analyst, edit tx, id, :named(new.studies), :set_rates(new.rates))
+}
+
+pub fn make_edit(
+  analyst: Analyst,
+  edit tx: Tx,
+  id: TableId,
+  audience: Audience,
+  change: Change,
+) -> Edited {
   // An edit only succeeds if the rows that it read back keep the rules, for what was asked.
   claim if succeeds and result.outcome is not :unchanged {
     any load(_, loaded) returned shared {
@@ -41,11 +62,7 @@ fn edit_table(analyst: Analyst, edit tx: Tx, id: TableId, new: NewEdit) -> Edite
         loaded == id
           and before.shared == shared
           and (last read_back returned found and identical(found, saved))
-          and stored.keeps_rules(
-            before,
-            Edit { chosen: new.studies, change: :set_rates(new.rates) },
-            saved,
-          )
+          and stored.keeps_rules(before, Edit { chosen: audience.studies(shared), change }, saved)
       }
     }
   }
@@ -58,7 +75,9 @@ fn edit_table(analyst: Analyst, edit tx: Tx, id: TableId, new: NewEdit) -> Edite
           and before.holders == holders
           and read_back(_, id, listed, _) called
           and every use in before.shared.usage {
-            if plan is :split(_) and new.studies.has(use.study) { listed.has(use.set) }
+            if plan is :split(_) and audience.studies(before.shared).has(use.study) {
+              listed.has(use.set)
+            }
           }
       }
     }
@@ -70,24 +89,25 @@ fn edit_table(analyst: Analyst, edit tx: Tx, id: TableId, new: NewEdit) -> Edite
   // It never succeeds for a signed-off study or one that lacks the table, even to change nothing.
   claim if succeeds {
     any load(_, loaded) returned shared {
-      loaded == id
-        and planner.is_allowed(shared, Edit { chosen: new.studies, change: :set_rates(new.rates) })
+      loaded == id and planner.is_allowed(shared, Edit { chosen: audience.studies(shared), change })
     }
   }
 
   // It only says that nothing changed if the table already has those rates.
   claim if succeeds and result.outcome is :unchanged {
     Db.write never called and any load(_, loaded) returned shared {
-      loaded == id and every change in new.rates { shared.rates.has(change) }
+      loaded == id
+        and change is :set_rates(sent)
+        and every entry in sent { shared.rates.has(entry) }
     }
   }
 
   target = load(edit tx, id)
-  wanted = Edit { chosen: new.studies, change: :set_rates(new.rates) }
+  wanted = Edit { chosen: audience.studies(target), change }
   plan = planner.plan_edit(target, wanted) catch refusal { fail explain(refusal) }
   touched = plan.touched_sets()
   prove every use in target.usage {
-    if plan is :split(_) and new.studies.has(use.study) { touched.has(use.set) }
+    if plan is :split(_) and wanted.chosen.has(use.study) { touched.has(use.set) }
   }
 
   before = Stored { shared: target, holders: load_holders(edit tx, id, touched) }
@@ -97,7 +117,7 @@ fn edit_table(analyst: Analyst, edit tx: Tx, id: TableId, new: NewEdit) -> Edite
     :split(split) => save_split(analyst, edit tx, id, split)
   }
 
-  raise_revisions(analyst, edit tx, new.studies)
+  raise_revisions(analyst, edit tx, wanted.chosen)
 
   saved = read_back(edit tx, id, touched, edited)
   if not stored.is_as_planned(before, plan, saved) {

@@ -62,6 +62,14 @@ pub fn set_rate(analyst: TestClient, table_id: Int, studies: [Int], rate: Rate =
   set_rates(analyst, table_id, studies, [YearRate { year: 1, rate }])
 }
 
+pub fn add_years(analyst: TestClient, table_id: Int, added: [YearRate]) -> Reply {
+  analyst.post("/tables/{table_id}/years", json.object().put("rates", added).finish())
+}
+
+pub fn add_year(analyst: TestClient, table_id: Int, year: Year, rate: Rate) -> Reply {
+  add_years(analyst, table_id, [YearRate { year, rate }])
+}
+
 pub fn refusal_in(reply: Reply) -> Text {
   "{reply.status()} {reply.text_at("code")}: {reply.text_at("error")}"
 }

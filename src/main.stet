@@ -16,11 +16,12 @@ import ./rate_tables
 import ./assumption_sets
 import ./studies
 import ./edits
+import ./added_years
 import ./basis_changes
 import ./large_replies
 
 // Only these write to the database. One that changes a study's rates has to raise its revision, so
-// have it check its rows as edit_table does.
+// have it check its rows as make_edit does.
 claim never uses Db.write except [
   accounts.add_account,
   accounts.replace_token,
@@ -29,6 +30,7 @@ claim never uses Db.write except [
   studies.add_study,
   studies.sign_off,
   edits.edit_table,
+  added_years.add_years,
   basis_changes.change_basis,
   large_replies.keep,
 ]
@@ -39,6 +41,7 @@ fn add_routes(edit router: http.Router<User>) {
   assumption_sets.add_routes(edit router)
   studies.add_routes(edit router)
   edits.add_routes(edit router)
+  added_years.add_routes(edit router)
   basis_changes.add_routes(edit router)
   router.health("/healthz", () => true)
 }

@@ -113,7 +113,8 @@ test "only analysts build and edit, only reviewers sign off, and strangers read 
       (Role.analyst, "/tables/1/edits", `{"studies":[1],"rates":[{"year":1,"rate":0.5}]}`, 200),
       (Role.analyst, "/basis-changes/preview", basis, 200),
       (Role.analyst, "/basis-changes", basis, 200),
-      (Role.reviewer, "/studies/1/sign-off", `{"revision":2}`, 200),
+      (Role.analyst, "/tables/1/years", `{"rates":[{"year":2,"rate":0.5}]}`, 200),
+      (Role.reviewer, "/studies/1/sign-off", `{"revision":3}`, 200),
     ]
     for (allowed, path, body, status) in writes {
       expect anonymous().post(path, body).status() == 401

@@ -11,12 +11,21 @@ pub Use is Row
 // The table that's being edited, with all of its uses.
 pub data SharedTable { rates: Rates, usage: List<Use> }
 
-pub fn SharedTable.drafts(self) -> Set<StudyId> {
-  claim every study: StudyId {
-    result.has(study) == any use in @usage { use.study == study and not use.is_signed }
+// Who an edit is for: the studies that its request names, or each draft that uses the table.
+pub type Audience = named(Set<StudyId>) | drafts
+
+pub fn Audience.studies(self, target: SharedTable) -> Set<StudyId> {
+  claim if self is :named(studies) { identical(result, studies) }
+  claim if self is :drafts {
+    every study: StudyId {
+      result.has(study) == any use in target.usage { use.study == study and not use.is_signed }
+    }
   }
 
-  Set.of(@usage.filter(use => not use.is_signed).map(use => use.study))
+  match self {
+    :named(studies) => studies
+    :drafts => Set.of(target.usage.filter(use => not use.is_signed).map(use => use.study))
+  }
 }
 
 pub type Change = set_rates(Rates) | add_years(Rates)

@@ -61,7 +61,7 @@ fn flat(first: Year, last: Year) -> Rates {
 
 fn plan_years(links: [(Int, Int)], added: Rates, signed: Int? = none) -> Plan {
   target = shared_by(links, signed)
-  plan_edit(target, Edit { chosen: target.drafts(), change: :add_years(added) })
+  plan_edit(target, Edit { chosen: Audience.drafts.studies(target), change: :add_years(added) })
 }
 
 test "a table gains years in place if just drafts use it, or no study does" {

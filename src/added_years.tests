@@ -206,3 +206,76 @@ test "a table that only signed-off studies use gains no years, until a draft use
     expect rates_of(ann, a) == "Interest 0.03, Lapse 0.08 0.05"
   })
 }
+
+// ## Callers who act at once, and faults
+
+test "added years end a reading of a draft, but not of a signed-off study" {
+  with_three_drafts((ann, rex) => {
+    is_signed = each(false, true)
+    if is_signed { expect sign(rex, b).status() == 200 }
+    rests = [a, b].map(study => {
+      next = rex.get("/studies/{study}/rates?limit=1").text_at("next")
+      "/studies/{study}/rates?after={next}"
+    })
+
+    expect add_year(ann, lapse, 4, 0.04).status() == 200
+    expect rex.get(rests[0]).text_at("code") == "stale_revision"
+    expect sign(rex, a).text_at("code") == "stale_revision"
+    expect rex.get(rests[1]).status() == if is_signed { 200 } else { 409 }
+  })
+}
+
+test "when a new year races a sign-off, the study is either signed without it or left a draft" {
+  with_three_drafts((ann, rex) => {
+    (added, signed) =
+      simulate(only: [], () => tasks.all(() => add_year(ann, lapse, 4, 0.04), () => sign(rex, b)))
+    expect added.status() == 200 and rates_of(rex, a) == "Interest 0.03, Lapse 0.08 0.05 0.04"
+    if signed.status() == 200 {
+      expect rates_of(rex, b) == "Interest 0.03, Lapse 0.08 0.05" and revisions(rex) == [2, 1, 1]
+    } else {
+      expect signed.text_at("code") == "stale_revision"
+      expect ids_at(rex, "/tables/{lapse}/studies") == [a, b] and revisions(rex) == [2, 2, 1]
+    }
+  })
+}
+
+test "when two requests race for one year, or for a table's last place, just one is made" {
+  with_three_drafts((ann, _) => {
+    expect helpers.add_years(ann, interest, flat(2, 999)).status() == 200
+    (other_year, code) = each((1000, "year_exists"), (1001, "too_many_rates"))
+    sent = [YearRate { year: 1000, rate: 0.1 }, YearRate { year: other_year, rate: 0.2 }]
+    replies =
+      simulate(only: [], () => tasks.map_index(2, i => helpers.add_years(ann, interest, [sent[i]])))
+
+    winner = if replies[0].status() == 200 { 0 } else { 1 }
+    expect replies[winner].status() == 200 and replies[1 - winner].text_at("code") == code
+    expect ann.get("/tables/{interest}").json_at("rates.999") == json.encode(sent[winner])
+    expect revisions(ann) == [3, 3, 3]
+  })
+}
+
+test "a new year and an edit at once are both kept" {
+  with_three_drafts((ann, _) => {
+    _ = simulate(only: [], () => {
+      tasks.all(() => add_year(ann, lapse, 4, 0.04), () => set_rate(ann, lapse, [a, b], 0.09))
+    })
+
+    expect rates_of(ann, a) == "Interest 0.03, Lapse 0.09 0.05 0.04" and revisions(ann) == [3, 3, 1]
+  })
+}
+
+test "whatever fails, all of the years are added or none, and a retry adds them once" {
+  with_three_drafts((ann, rex) => {
+    is_signed = each(false, true)
+    if is_signed { expect sign(rex, b).status() == 200 }
+    before = rates_of(ann, a)
+    after = "{before} 0.04 0.04"
+
+    retrying = ann.with_header("idempotency-key", "two years")
+    _ = simulate(() => helpers.add_years(retrying, lapse, flat(4, 5)))
+    expect rates_of(ann, a) == if revisions(ann)[0] == 1 { before } else { after }
+    expect years_in(helpers.add_years(retrying, lapse, flat(4, 5)).body) == [1, 3, 4, 5]
+    expect rates_of(ann, a) == after and rates_of(ann, b) == if is_signed { before } else { after }
+    expect revisions(ann) == if is_signed { [2, 1, 1] } else { [2, 2, 1] }
+  })
+}

@@ -156,6 +156,13 @@ const slips: Sql = """
     execute function slip()
   """
 
+const slips_in_place: List<Text> = ["keeps_old_rates", "skips_revision"]
+
+const slips_in_a_copy: List<Text> = [
+  "copies_old_rates", "edits_original_too", "relinks_unused_set", "moves_outsider",
+  "skips_move", "skips_relink", "skips_revision", "skips_other_table",
+]
+
 fn set_slip(name: Str) {
   with db.Pool = db.new_pool(), db.Db = test_db.of_scene() {
     _ = db.execute("with earlier as (delete from slip) insert into slip values ({name})")
@@ -179,15 +186,12 @@ test "an edit or a basis change whose rows don't come out as planned is rolled b
     (term, annuity) = (add_study(ann, [common, ours]), add_study(ann, [common]))
     before = whole_library(ann)
 
-    for slip in [
-      "copies_old_rates", "edits_original_too", "relinks_unused_set", "moves_outsider",
-      "skips_move", "skips_relink", "skips_revision", "skips_other_table",
-    ] {
+    for slip in slips_in_a_copy {
       set_slip(slip)
       expect_rollback(ann, lapse, [term])
     }
 
-    for slip in ["keeps_old_rates", "skips_revision"] {
+    for slip in slips_in_place {
       set_slip(slip)
       expect_rollback(ann, lapse, [term, annuity])
     }
@@ -195,5 +199,30 @@ test "an edit or a basis change whose rows don't come out as planned is rolled b
     expect whole_library(ann) == before
     set_slip("none")
     expect set_rate(ann, lapse, [term]).text_at("outcome") == "copied"
+  })
+}
+
+test "added years whose rows don't come out as planned are rolled back" {
+  with_server(inserts: [slips], () => {
+    ann = add_account("ann", :analyst)
+    (lapse, mortality) = (add_table(ann), add_table(ann, "mortality"))
+    (common, ours) = (add_set(ann, [lapse, mortality]), add_set(ann, [lapse]))
+    _ = add_set(ann, [lapse], "unused")
+    (_, annuity) = (add_study(ann, [common, ours]), add_study(ann, [common]))
+    is_copied = each(false, true)
+    if is_copied {
+      expect sign(add_account("rex", :reviewer), annuity).status() == 200
+    }
+
+    (before, since) = (whole_library(ann), checkpoint())
+
+    for slip in if is_copied { slips_in_a_copy } else { slips_in_place } {
+      set_slip(slip)
+      expect helpers.add_year(ann, lapse, 3, 0.3).status() == 500
+    }
+
+    expect since.was_logged("aren't the ones that it planned") and whole_library(ann) == before
+    set_slip("none")
+    expect helpers.add_year(ann, lapse, 3, 0.3).status() == 200
   })
 }

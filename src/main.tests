@@ -157,7 +157,7 @@ test "a slow edit is made, though others keep building and signing studies" {
   })
 }
 
-type Chore = new_table | new_set | new_study | sign_off | small_edit | basis_change
+type Chore = new_table | new_set | new_study | sign_off | small_edit | basis_change | new_year
 
 // Table `id` has to be in the set with that id, which the study with that id uses.
 fn Chore.send(self, ann: TestClient, rex: TestClient, id: Int) -> Reply {
@@ -168,6 +168,7 @@ fn Chore.send(self, ann: TestClient, rex: TestClient, id: Int) -> Reply {
     :sign_off => sign(rex, id)
     :small_edit => set_rate(ann, id, [id])
     :basis_change => basis_for([id], [times(id, 2)]).apply(ann)
+    :new_year => helpers.add_year(ann, id, 3, 0.3)
   }
 }
 

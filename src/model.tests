@@ -72,7 +72,7 @@ fn Request.faults(self, library: Library) -> List<Text> {
 fn Request.new_rates(self) -> List<YearRate> {
   var by_year = Map.of(@target.rates, entry => (entry.year, entry))
   for change in @changes { by_year[change.year] = change }
-  by_year.values()
+  by_year.values().sorted_by(entry => entry.year)
 }
 
 fn check_edit(ann: TestClient, before: Library, request: Request) {
@@ -94,7 +94,7 @@ fn check_edit(ann: TestClient, before: Library, request: Request) {
   }
 
   check_reach(before, request, after)
-  check_copies(before, request, after, reply)
+  expect reply.body == json.encode(check_copies(before, request, after))
 
   // The chosen studies still share the edited table, and every other table keeps its studies.
   expect ids_at(ann, "/tables/{reply.int_at("table")}/studies") == request.chosen.sorted()
@@ -126,18 +126,25 @@ fn check_reach(before: Library, request: Request, after: Library) {
   }
 }
 
+data SeenEdit is Json {
+  outcome: Text,
+  table: Int,
+  copied_sets: List<SeenCopy>,
+  relinked_sets: List<Int>,
+}
+
 // A record is copied only when it must change and some study outside the edit still uses it. This
-// also looks at the sets and tables that no study uses.
-fn check_copies(before: Library, request: Request, after: Library, reply: Reply) {
+// also looks at the sets and tables that no study uses. It returns what an edit's reply has to say.
+fn check_copies(before: Library, request: Request, after: Library) -> SeenEdit {
   (target, chosen) = (request.target.id, request.chosen)
   is_copied = before.users_of(target).size > chosen.size
-  expect reply.text_at("outcome") == if is_copied { "copied" } else { "edited_in_place" }
   expect after.tables[before.tables.size..].map(added => added.copied_from)
     == if is_copied { [some(target)] } else { List<Int?>() }
   for at, seen in before.tables {
     if is_copied or seen.id != target { expect after.tables[at] == seen }
   }
 
+  edited = if is_copied { after.tables[before.tables.size].id } else { target }
   var contested = List<Int?>(), relinked = List<Int>()
   for at, set in before.sets {
     holders = before.studies.filter(study => study.sets.has(set.id))
@@ -145,7 +152,7 @@ fn check_copies(before: Library, request: Request, after: Library, reply: Reply)
     must_change = is_copied and set.tables.has(target) and inside > 0
     if must_change and inside == holders.size {
       relinked.push(set.id)
-      tables = set.tables.filter(id => id != target) + [reply.int_at("table")]
+      tables = set.tables.filter(id => id != target) + [edited]
       expect after.sets[at] == SeenSet { ..set, tables }
     } else {
       if must_change { contested.push(set.id) }
@@ -156,8 +163,42 @@ fn check_copies(before: Library, request: Request, after: Library, reply: Reply)
   copies =
     after.sets[before.sets.size..].map(set => SeenCopy { id: set.id, copied_from: set.copied_from })
   expect copies.map(added => added.copied_from) == contested
-  expect reply.json_at("copied_sets") == json.encode(copies)
-  expect reply.json_at("relinked_sets") == json.encode(relinked)
+  SeenEdit {
+    outcome: if is_copied { "copied" } else { "edited_in_place" },
+    table: edited,
+    copied_sets: copies,
+    relinked_sets: relinked,
+  }
+}
+
+// New years are for every study that uses the table, except those that are signed off.
+fn check_years(ann: TestClient, before: Library, target: SeenTable, added: List<YearRate>) {
+  reply = helpers.add_years(ann, target.id, added)
+  after = look(ann)
+
+  users = before.users_of(target.id)
+  drafts =
+    users.filter(id => before.studies.any(study => study.id == id and study.signed_by is none))
+  var faults = added
+    .filter(new => target.rates.any(entry => entry.year == new.year))
+    .map(new => "422 year_exists: the table already has year {new.year}")
+  if faults.is_empty() and drafts.is_empty() and not users.is_empty() {
+    faults.push("409 signed_off: every study that uses this table is signed off")
+  }
+
+  if not faults.is_empty() {
+    expect faults.has(refusal_in(reply))
+    expect after == before
+    return
+  }
+
+  expect reply.status() == 200
+  request = Request { target, chosen: drafts, changes: added }
+  check_reach(before, request, after)
+  shown = json.decode<SeenTable>(reply.body)
+  expect shown.id == check_copies(before, request, after).table and after.tables.has(shown)
+  expect shown.rates == (target.rates + added).sorted_by(entry => entry.year)
+  expect after.users_of(shown.id) == drafts
 }
 
 // The two lists that reviewers rely on agree with the links.
@@ -218,7 +259,7 @@ fn add_table(ann: TestClient, name: Str, years: [Year; 3]) -> Int {
 
 type NewRate = high | low | original | same
 
-// An edit, in terms that fit any library. Each of a table's three years has its own new rate.
+// An edit, in terms that fit any library. Each of a table's first three years has its own new rate.
 data Choice { which: u8, who: u8, years: u8, rates: [NewRate; 3], is_reversed: Bool }
 
 fn Choice.target(self, library: Library) -> SeenTable {
@@ -250,11 +291,12 @@ fn Choice.request(self, target: SeenTable, studies: [Int]) -> Request {
 type Action =
   | edit_for_drafts(Choice)
   | edit_for_anyone(Choice, has_stray_year: Bool)
+  | new_years(which: u8, years: u8, has_old_year: [Bool; 2])
   | new_set(u8)
   | new_study(u8)
   | sign_off(u8)
 
-test "any history of edits keeps the spec's rules" (first_studies: [u8; 4], actions: [Action; 10]) {
+test "any history of edits keeps the spec's rules" (first_studies: [u8; 4], actions: [Action; 12]) {
   with_server(() => {
     (ann, rex) = (add_account("ann", :analyst), add_account("rex", :reviewer))
     (lapse, death) = (add_table(ann, "lapse", [0, 1, 2]), add_table(ann, "death", [1, 2, 9999]))
@@ -281,6 +323,13 @@ test "any history of edits keeps the spec's rules" (first_studies: [u8; 4], acti
           var request = choice.request(choice.target(library), everyone)
           if has_stray_year { request.changes.insert(1, YearRate { year: 7, rate: 0.5 }) }
           check_edit(ann, library, request)
+        }
+        :new_years(which, years, has_old_year) => {
+          target = library.tables[Int(which) % library.tables.size]
+          var added = some_of([9000 - step, 10 + step, 0], years)
+            .map(year => YearRate { year, rate: Rate(step) })
+          if has_old_year == [true, true] { added.insert(1, target.rates[1]) }
+          check_years(ann, library, target, added)
         }
         :new_set(choice) =>
           _ = add_set(ann, some_of(library.tables.map(seen => seen.id), choice), "set {step}")

@@ -8,7 +8,7 @@ A *study* uses *assumption sets*, and a set groups *rate tables*. An analyst cha
 - Otherwise the chosen studies share one new copy of it. Each of their sets that holds the table is relinked to the copy, unless another study uses that set too. Then the set is copied once, and the chosen studies move to its copy.
 - If the rates are already as asked, nothing happens.
 
-A *basis change* does that to many tables in one step, and can be previewed first.
+A *basis change* does that to many tables in one step, and can be previewed first. A table can also gain years, for all of the drafts that use it.
 
 ## Running it
 
@@ -50,6 +50,8 @@ echo "$preview"   # Table 2 would be edited in place, from 0.08 and 0.06 to 0.08
 check=$(echo "$preview" | grep -o '"check":"[^"]*"')
 post $ann /basis-changes "{$change, $check}"   # Does just that.
 post $ann /basis-changes "{$change, $check}"   # Gets 409 stale_preview.
+
+post $ann /tables/2/years '{"rates": [{"year": 3, "rate": 0.04}]}'   # Table 2 now has years 1 to 3.
 ```
 
 ## Routes
@@ -62,9 +64,10 @@ post $ann /basis-changes "{$change, $check}"   # Gets 409 stale_preview.
 | `POST /sets` | Analyst | `name`, and 1 to 100 `tables` |
 | `POST /studies` | Analyst | `name`, and 1 to 100 `sets` |
 | `POST /tables/:id/edits` | Analyst | `studies`, and the `rates` to change. The `outcome` is `unchanged`, `edited_in_place` or `copied`, and `table` is the one that those studies now share |
+| `POST /tables/:id/years` | Analyst | The `rates` for years that the table lacks, in any order. It gives the table that now has them, which may be a copy (below) |
 | `POST /basis-changes` | Analyst | `studies`, 1 to 100 `changes`, and optionally a preview's `check` |
 | `POST /basis-changes/preview` | Analyst | The same. It saves nothing, and gives the reply or refusal that the change would get, with a `check`, and null for each new id |
-| `POST /studies/:id/sign-off` | Reviewer | The `revision` that came with the rates that you read. Each edit or basis change that alters a study's rates raises it by one |
+| `POST /studies/:id/sign-off` | Reviewer | The `revision` that came with the rates that you read. Each request that alters or adds to a study's rates raises it by one |
 | `GET /tables`, `/sets`, `/studies`, and each with `/:id` | Any account | The records. A copy has its original's id in `copied_from`. A study has its `revision`, and a `signed_by`, `signed_by_name` and `signed_at` that are null for a draft |
 | `GET /studies/:id/rates` | Any account | Each table that the study uses, with its rates. Every page has the `revision` that they belong to |
 | `GET /tables/:id/studies` | Any account | The studies that still share the table |
@@ -75,7 +78,13 @@ A list has up to 100 `items`, or `?limit=` of them. If it has a `next`, pass tha
 
 To retry a write safely, send an `Idempotency-Key` header.
 
-A refusal has an `error`, and changes nothing. These also have a `code`: `signed_off`, `stale_revision`, `stale_preview`, `table_not_used` and `token_is_a_setting` (409), and `unknown_table`, `unknown_set`, `unknown_year`, `table_reached_twice`, `rate_out_of_range` and `too_many_tables` (422).
+A refusal has an `error`, and changes nothing. These also have a `code`: `signed_off`, `stale_revision`, `stale_preview`, `table_not_used` and `token_is_a_setting` (409), and `unknown_table`, `unknown_set`, `unknown_year`, `year_exists`, `too_many_rates`, `table_reached_twice`, `rate_out_of_range` and `too_many_tables` (422).
+
+### Adding years
+
+Every draft that uses the table gets the new years, and they go on sharing them. The table's original and its earlier copies are left alone. It's refused with `year_exists` if the table has one of the years already, and with `too_many_rates` if it would have over 1,000.
+
+A signed-off study never gains years. If one uses the table, the drafts move to one copy, as in an edit for all of them. The reply is then that copy, so use its `id` from there on. If only signed-off studies use the table, you get 409 `signed_off`: build a draft from their sets first.
 
 ### Basis changes
 
@@ -106,6 +115,14 @@ A basis change that has a `check` gets 409 `stale_preview`, unless its own previ
 
 Those proofs stop at the queries that read the rows, and at the edit's own list of the copies that it made. The check doesn't look at other tables' rates, at names, or at sets that hold neither the table nor its copy.
 
+**Adding years** takes an edit's steps, with the same check (src/added_years.stet). What's proved above holds for it too, except for when it's refused. It's also **proved**, given the same rows, that:
+
+- The studies that it chooses are just the drafts that use the table.
+- The table that gains the years has every rate that was there, every one that was sent and no other, in order of year.
+- Its plan is refused just when the table has one of the years, would have over 1,000 rates, or has studies that are all signed off. The reason is true of the request.
+
+That the reply shows that table, and that a refused request leaves the library as it was, are only tested.
+
 **Proved** of the plan for a basis change (src/basis.stet, src/adjustments.stet and src/basis_planner.stet), given the tables, which of them are copies of which, and their links:
 
 - Just the tables that are reached get new rates. Those are the rates that were sent, or the exact products rounded as above, and the table's other rates stay.
@@ -126,14 +143,14 @@ Those proofs stop at the query that reads the rows, and at the change's own list
 
 - A sign-off writes only after it has found the study unsigned, and at the revision that the reviewer sent.
 - If a page of a study's rates is given for another page's `next`, the two have the same study and revision. A page that has tables takes them and its revision from the same query. What that query finds is only tested.
-- The test for an analyst, or for a reviewer, admits just the callers with that role. Except for a preview, they and admins are only admitted after the step that waits for their turn to write and checks their token again. The compiler checks that only eight `POST` handlers, and the step that keeps a reply for retries, write to the service's tables. The preview isn't one of them.
+- The test for an analyst, or for a reviewer, admits just the callers with that role. Except for a preview, they and admins are only admitted after the step that waits for their turn to write and checks their token again. The compiler checks that only nine `POST` handlers, and the step that keeps a reply for retries, write to the service's tables. The preview isn't one of them.
 
 **Checked by the database** at every commit, even another program's: a signed-off study, its sets, its tables and the links between them can't be changed, deleted or replaced, and it gains no link. That leaves out the signer's account, and an original that's only named in a `copied_from`. These rules stop mistakes, and not someone who means to get past them: anyone who may write to the database can skip them by changing a setting of their session. Nor does the database raise a draft's revision when another program changes its rates.
 
 **Only tested:**
 
 - The queries that find who uses a table and what its copies are, and the lists that the `GET` routes give.
-- That a valid edit or basis change passes its check, and leaves the rest of the library alone.
+- That a valid edit, basis change or request for more years passes its check, and leaves the rest of the library alone.
 - That a reply says what was done, a preview says what would be, and a refusal's words give the plan's reason.
 - That a basis change's body is read as it's meant, that no page or preview shows part of one, and that only a different preview makes a check stale.
 - That a page's rates are those of its revision, even during edits, that a reading misses no table, and that only a new revision interrupts it.
@@ -141,13 +158,15 @@ Those proofs stop at the query that reads the rows, and at the change's own list
 - Which role each route asks for, whose a token is, that a replaced one is refused, and that tokens stay out of the log, the database and others' replies.
 - That writes really take turns, that a slow edit gets through beside other writes, and that races, crashes and retries keep the rules.
 
-src/model.tests judges generated histories of edits, to any of a table's rates, by the spec's words. It also compares generated basis changes with their previews, and with their edits made one at a time in a random order.
+src/model.tests judges generated histories of edits, added years and sign-offs by the spec's words. It also compares generated basis changes with their previews, and with their edits made one at a time in a random order.
 
 ## Speed
 
 An edit's time grows with the links that it moves. Moving 1,000 studies to 100 copied sets each took about 7 s, and 10,000 studies took 70 to 90 s. Writes take turns, so others wait for such an edit, but reads don't. A write is rolled back if it passes five minutes, counting that wait, or is still running about ten seconds after the server is told to stop.
 
 Even a small edit reads every link by which a study reaches the table, which takes about a second for each million. Two million fit in a request's memory. At three million, such as 30,000 studies that each have the table in 100 sets, an edit fails with 500 and changes nothing.
+
+Adding years costs what an edit for all of the table's drafts would, and has the same limits. For 5,000 studies that each have the table in 100 sets, 999 years took 2 s in place, and 45 s when every set had to be copied.
 
 These basis changes were timed on a slower machine, where that edit for 1,000 studies takes 16 s. The last three have 1,000 rates in each table, and change them all.
 

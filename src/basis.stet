@@ -124,6 +124,7 @@ fn refusal(found: Excerpt, wanted: Request, reached: [TableId]) -> Refusal? {
     if not users.has(study) { return :left_out(study) }
   }
 
+  // Each chosen study uses a table that's reached. Saying so saves the prover a long search.
   prove every study: StudyId { not is_true_of(:left_out(study), found, wanted) }
   none
 }

@@ -160,6 +160,9 @@ pub proof fn planned_rows_keep_rules(before: Stored, wanted: Edit, plan: Plan, s
     prove every use in before.shared.usage { is_moved(split, use) == wanted.chosen.has(use.study) }
     prove every use in before.shared.usage { not (use.is_signed and wanted.chosen.has(use.study)) }
     prove every set: SetId { saved.set_copies.has(set) == split.copied_sets.has(set) }
+
+    // The copy has the change, whichever kind that is.
+    prove planner.is_applied(before.shared.rates, wanted.change, split.rates)
     prove reaches_chosen(before, wanted, saved)
     prove keeps_them_apart(wanted, saved)
     prove copies_least(before, wanted, saved)

@@ -273,7 +273,10 @@ test "whatever fails, all of the years are added or none, and a retry adds them 
 
     retrying = ann.with_header("idempotency-key", "two years")
     _ = simulate(() => helpers.add_years(retrying, lapse, flat(4, 5)))
-    expect rates_of(ann, a) == if revisions(ann)[0] == 1 { before } else { after }
+
+    // A write whose connection was lost may still be running, so this has to be one read.
+    page = ann.get("/studies/{a}/rates")
+    expect helpers.rates_in(page) == if page.int_at("revision") == 1 { before } else { after }
     expect years_in(helpers.add_years(retrying, lapse, flat(4, 5)).body) == [1, 3, 4, 5]
     expect rates_of(ann, a) == after and rates_of(ann, b) == if is_signed { before } else { after }
     expect revisions(ann) == if is_signed { [2, 1, 1] } else { [2, 2, 1] }

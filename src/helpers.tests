@@ -76,7 +76,11 @@ pub fn refusal_in(reply: Reply) -> Text {
 
 // Returns all that a study yields, as each table's name and its rates, in order of name.
 pub fn rates_of(client: TestClient, study: Int) -> Text {
-  page = json.parse(client.get("/studies/{study}/rates").body)
+  rates_in(client.get("/studies/{study}/rates"))
+}
+
+pub fn rates_in(reply: Reply) -> Text {
+  page = json.parse(reply.body)
   lines = page.at("items").decode<List<RateTable>>().map(item => {
     numbers = item.rates.value.map(entry => entry.rate.text().without_trailing_zeros())
     "{item.name} {numbers.join(" ")}"

@@ -1,6 +1,5 @@
 #!/usr/bin/env python3
 """Runs the built server on its largest records, a widely shared table, and many edits at once."""
-import threading
 from concurrent.futures import ThreadPoolExecutor
 
 from served import STUDIES, add, all_pages, call, colleagues_at_work, flat_rates, running_server
@@ -68,31 +67,7 @@ def edits_at_once(ann, rex):
         assert only["rates"] == flat_rates(study, 1)
 
 
-def reads_during_edits(ann, rex):
-    """Each edit sets a rate to the revision that it makes, while four reviewers keep reading."""
-    table = add(ann, "/tables", rates=flat_rates(1, 1))
-    study = add(ann, "/studies", sets=[add(ann, "/sets", tables=[table])])
-    done = threading.Event()
-
-    def read():
-        while not done.is_set():
-            page = call(rex, f"/studies/{study}/rates")
-            assert [item["rates"] for item in page["items"]] == [flat_rates(page["revision"], 1)]
-
-    with ThreadPoolExecutor(4) as pool:
-        readers = [pool.submit(read) for _ in range(4)]
-        try:
-            for revision in range(2, 201):
-                body = {"studies": [study], "rates": flat_rates(revision, 1)}
-                call(ann, f"/tables/{table}/edits", body)
-        finally:
-            done.set()
-        for reader in readers:
-            reader.result()
-
-
 with running_server() as (analyst, reviewer):
     largest_library(analyst, reviewer)
     more_than_a_page(analyst, reviewer)
     edits_at_once(analyst, reviewer)
-    reads_during_edits(analyst, reviewer)

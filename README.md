@@ -98,6 +98,8 @@ A basis change that has a `check` gets 409 `stale_preview`, unless its own previ
 
 ## What's proved, checked and tested
 
+Edits, added years and basis changes all work in one way. Each reads some rows, makes a *plan* of what to edit and copy, and saves that. The plans are proved. A proof can't see what a SQL statement does, so each also reads its rows back, and gets 500 unless they match its plan. For all three, it's only tested that the rows which are read are the right ones, and that a request which is refused or fails is rolled back.
+
 **Proved** of the plan for an edit (src/planner.stet), given the table's rates and a list of who uses it:
 
 - Each chosen study gets the changed rates, and keeps the table's other rates. Every other study, including each that's signed off, keeps the same table with the same rates.
@@ -106,38 +108,38 @@ A basis change that has a `check` gets 409 `stale_preview`, unless its own previ
 - The chosen studies still share one table.
 - It's refused just when it names a signed-off study, a study that doesn't use the table, or a year that the table lacks. The reason names a study or a year from the request, and is true of it.
 
-**Checked on every edit.** A proof can't see what a SQL statement does. So an edit reads back the table, its copy, and the sets and studies that reach them. If those aren't what the plan means, it's rolled back and gets 500. It's proved that no edit skips this check or writes after it, that an `unchanged` edit writes nothing, and that none succeeds if the plan should be refused (src/edits.stet). It's also proved that in any rows which pass (src/stored.stet):
+**Checked on every edit.** An edit reads back the table, its copy, and the sets and studies that reach them. It's proved that no edit skips this check or writes after it, that an `unchanged` edit writes nothing, and that none succeeds if the plan should be refused (src/edits.stet). It's also proved that in any rows which pass (src/stored.stet):
 
 - The chosen studies, and no others, share one table that has the change, and each has a new revision. None still reaches the old rates.
 - Every other study that used the table reaches it through just the same sets, with the same rates and revision.
 - Some rate really changed, and the edit made a copy of the table, or of a set, just where a chosen study and another both used it.
 - A set that's relinked or copied keeps its other tables, and a set that no study uses still holds the original.
 
-Those proofs stop at the queries that read the rows, and at the edit's own list of the copies that it made. The check doesn't look at other tables' rates, at names, or at sets that hold neither the table nor its copy.
+The check trusts the edit's own list of the copies that it made. It doesn't look at names, at other tables' rates, or at which other tables are in a set that the edit doesn't copy or relink.
 
-**Adding years** takes an edit's steps, with the same check (src/added_years.stet). What's proved above holds for it too, except for when it's refused. It's also **proved**, given the same rows, that:
+**Adding years** is an edit for all of the table's drafts, with the same check (src/added_years.stet). It has its own reasons for refusing, and the rest of what's proved above holds for it too. It's also **proved** that:
 
 - The studies that it chooses are just the drafts that use the table.
 - The table that gains the years has every rate that was there, every one that was sent and no other, in order of year.
 - Its plan is refused just when the table has one of the years, would have over 1,000 rates, or has studies that are all signed off. The reason is true of the request.
 
-That the reply shows that table, and that a refused request leaves the library as it was, are only tested.
-
 **Proved** of the plan for a basis change (src/basis.stet, src/adjustments.stet and src/basis_planner.stet), given the tables, which of them are copies of which, and their links:
 
 - Just the tables that are reached get new rates. Those are the rates that were sent, or the exact products rounded as above, and the table's other rates stay.
-- Apart from its `check`, it's refused just when one of the reasons for refusing holds, and the reason that's given is true of the request.
+- Apart from its `check`, it's refused just when it breaks a rule under "Basis changes", names a signed-off study or an unknown table or year, or would put a rate out of range. The reason that's given is true of the request.
 - A table or a set is copied just when it must change, and both a chosen study and another use it.
 - Each table has the outcome that a single edit of it would have, if that were made first. Of the sets that hold a copied table, the same ones are copied and relinked. That a whole series of edits ends the same is only tested.
 
-**Checked on every basis change.** It too reads its rows back, and is rolled back with 500 unless they're what the plan means. It's proved that none skips this, writes after it, or writes anything when it's refused. If it has a `check`, it only succeeds when that's the hash of this very plan's preview (src/basis_changes.stet). That two previews never have the same hash rests on SHA-256. In any rows which pass (src/basis_stored.stet):
+**Checked on every basis change.** It reads back the tables that are named, reached or made, the sets that hold them, and those sets' studies. It's proved that none skips this, changes the library after it, or writes anything when it's refused (src/basis_changes.stet). It's also proved that in any rows which pass (src/basis_stored.stet):
 
 - Each chosen study has swapped every copied table for its one copy, and has the new rates. No study has otherwise gained or lost a table.
 - A table that another study uses is as it was.
 - A study's revision has risen by one if any of its rates changed, and otherwise hasn't.
 - The copies that it made are just those above.
 
-Those proofs stop at the query that reads the rows, and at the change's own list of its copies. That query reads the tables that are named, reached or made, the sets that hold them, and those sets' studies.
+This too trusts the change's own list of its copies, and looks at no other rows.
+
+**If you send a preview's `check`,** you get what that preview showed, or nothing changes. One part of that is proved: the change only succeeds if your `check` is the one that's worked out from the plan that it saves. It's only tested that a preview shows its plan truly, and that a different preview has a different `check`, which is a hash of it.
 
 **Proved** of the other routes:
 
@@ -151,7 +153,7 @@ Those proofs stop at the query that reads the rows, and at the change's own list
 
 - The queries that find who uses a table and what its copies are, and the lists that the `GET` routes give.
 - That a valid edit, basis change or request for more years passes its check, and leaves the rest of the library alone.
-- That a reply says what was done, a preview says what would be, and a refusal's words give the plan's reason.
+- That a reply says what was done, or shows the table that gained the years, and that a refusal's words give the plan's reason.
 - That a basis change's body is read as it's meant, that no page or preview shows part of one, and that only a different preview makes a check stale.
 - That a page's rates are those of its revision, even during edits, that a reading misses no table, and that only a new revision interrupts it.
 - That a sign-off saves its signature, on just that study, and that a study's record shows its signer's current name and nothing else of the account.

@@ -1,5 +1,46 @@
 # Reviews
 
+## 2027-01-08, second review, at adbe11b
+
+**One bug found.** I ran the built server on Postgres 15, and looked where the review below didn't.
+
+### Bug: a change that moves 10,000 links can take 100 s instead of one, and a larger one can't be made
+
+**Input.** On an empty database, through the API alone:
+
+1. Add Lapse, Interest and Expense, with years 0 to 39.
+2. Add 30 common sets, each with one other table.
+3. 10,000 times, add a set that holds Lapse, Interest and Expense, and a study that uses it and the 30 common sets.
+4. Sign off the first study, and wait 70 s, so that Postgres has gathered its statistics by itself.
+5. Send `{"rates": [{"year": 41, "rate": 0.7}]}` to Lapse's `POST /tables/:id/years`. Then, for all of the drafts, edit a rate in Interest, and multiply Expense by 1.1 in a basis change.
+
+**The right answer** is 200 in about a second for each. Each copies one table and relinks 9,999 sets, and none touches a common set. README.md says that an edit's time grows with the links that it moves, and gives 70 to 90 s for a hundred times as many. With 10 common sets, the same requests move the same links, and do take a second.
+
+**What it did:**
+
+| Studies | Common sets | Adding the year | Edit | Basis change |
+|-:|-:|-:|-:|-:|
+| 10,000 | 10 | 1.0 s | 1.2 s | 1.2 s |
+| 10,000 | 30 | 84 s | 104 s | 92 s |
+| 25,000 | 30 | 503 after 301 s | not tried | not tried |
+
+The 503 said "it may have been done", and it wasn't. Other writes wait meanwhile: an unrelated sign-off took 81 s in the second row, and 298 s in the third. The basis change's preview took 0.3 s, so it gave no warning. I also saw 81 to 110 s for 10,000 studies of one set each, beside 10,000 others that shared 100 sets, with one study signed off and with 3,001.
+
+### What else I tried, and found right
+
+- Four servers starting at once on an empty database, `SQL_POOL=1`, and `pg_dump` with a restore. Tokens, a preview's check and the rule that freezes a signed-off table all survived that.
+- SIGTERM, `kill -9`, a lost database connection and a client that hangs up, each during a long commit and followed by a retry. Each change was made once, and whole.
+- A basis change's `Idempotency-Key` after 23 and 26 hours, by ageing its rows. 32 stalled request bodies beside a write.
+- Up to 64 large previews, or 100 large reads, at once beside edits, on one core and on four. All got 200.
+- A large edit after 150 small ones, 100 tables that were each copied 100 deep, NUL and surrogates in names, and odd query strings.
+
+### For the owner to decide
+
+The six gaps below still stand. These two need more load than README.md describes.
+
+1. **A basis change can fail although its preview passed.** For 60,000 drafts that each use 200 tables through two sets, the preview got 200. The change, with its check and a key, ran out of memory, got 500 and changed nothing. 40,000 worked. That's 12 million ways from a study to a table, and the only such limit in README.md is about 200 million.
+2. **Many large previews do slow a write,** though NOTES.md says that a preview doesn't hold writes up. Beside 16 at once for 10,000 drafts, a small edit took up to 7 s. Beside one, it took up to 0.4 s.
+
 ## 2027-01-08, at 1485292 (after "Let a table gain years")
 
 **No bug found.** I ran the built server on Postgres 15, and tried:

@@ -63,6 +63,31 @@ def flat_rates(rate, years=1000):
     return [{"year": year, "rate": rate} for year in range(years)]
 
 
+def sql(statements):
+    psql = ["psql", os.environ["DATABASE_URL"], "-qAt", "-v", "ON_ERROR_STOP=1", "-c", statements]
+    return subprocess.run(psql, check=True, text=True, stdout=subprocess.PIPE).stdout.split()
+
+
+def add_drafts(count, sets, own_tables=()):
+    """Adds them in SQL, which is far quicker. With `own_tables`, each also has a set of its own."""
+    ids = sql(f"""
+        alter table study_set disable trigger user;
+        create temporary table added as
+          select nextval('study_id_seq') as id, nextval('assumption_set_id_seq') as own
+          from generate_series(1, {count});
+        insert into study (id, name) select id, 'draft' from added;
+        insert into assumption_set (id, name) select own, 'own' from added where {bool(own_tables)};
+        insert into set_table select own, unnest(array{list(own_tables)}::bigint[]) from added;
+        insert into study_set
+          select id, unnest(array{sets}::bigint[] || array(select own where {bool(own_tables)}))
+          from added;
+        set constraints all immediate;
+        alter table study_set enable trigger user;
+        select id from added""")
+    sql("analyze rate_table, assumption_set, set_table, study, study_set")  # As an idle Postgres does.
+    return [int(study) for study in ids]
+
+
 @contextmanager
 def colleagues_at_work(ann, rex):
     """Meanwhile, others keep building and signing off studies that share nothing with the rest."""

@@ -1,4 +1,5 @@
 import sql
+import server/row
 import server/scenarios { TestClient }
 import server/test_db
 import ./helpers {
@@ -115,5 +116,65 @@ test "a study that an earlier build signed shows its signer's name, even once th
     expect refusal_of("update account set name = 'Pricing review' where id = 2") is none
     expect refusal_of("update account set role = 'analyst' where id = 2") is none
     expect ann.get("/studies/1").body == study.body.replace("reveiw", "review")
+  })
+}
+
+// ## What the rules cost
+
+data Library { common_sets: Int, drafts: Int, signed: Int, is_analyzed: Bool }
+
+// Study 1 is a draft. It alone uses set 1, which alone holds table 1. Every study has a set and a
+// table of its own like that, and all but study 1 also use the common sets.
+fn Library.add(self) {
+  studies = 1 + @drafts + @signed
+  sets = studies + @common_sets
+  statements: List<Sql> = [
+    "insert into rate_table (name, rates) select 'lapse', '[]' from generate_series(0, {sets})",
+    "insert into assumption_set (name) select 'base' from generate_series(0, {sets})",
+    "insert into set_table select id, id from assumption_set",
+    "insert into study (name) select 'pricing' from generate_series(1, {studies})",
+    """
+      insert into study_set select study.id, base.id from study, assumption_set base
+      where (base.id = study.id or (study.id > 1 and base.id between {studies} + 1 and {sets}))
+      """,
+    "update study set signed_by = 1, signed_at = now() where id > 1 + {@drafts}",
+  ]
+  for statement in statements { expect refusal_of(statement) is none }
+  if @is_analyzed { expect refusal_of("analyze") is none }
+}
+
+// Makes the write, and counts the rows and index entries that the database reads to accept it.
+fn rows_read_to_check(statement: Sql) -> Int {
+  so_far: Sql = """
+    select sum(pg_stat_get_xact_tuples_returned(oid))::bigint from pg_class
+    where relnamespace = 'public'::regnamespace
+    """
+  with db.Pool = db.new_pool(), db.Db = test_db.of_scene() {
+    db.transaction(tx => {
+      expect tx.execute_and_count(db.unchecked(statement)) > 0
+      before = row.required(tx.one<Int>(db.unchecked(so_far)))
+      tx.execute(db.unchecked("set constraints all immediate"))
+      row.required(tx.one<Int>(db.unchecked(so_far))) - before
+    })
+  }
+}
+
+test "the rules check a write without reading the studies and sets that it doesn't touch" {
+  with_server(() => {
+    (drafts, signed) = each((60, 0), (30, 30), (0, 60))
+    Library { common_sets: each(0, 20), drafts, signed, is_analyzed: each(false, true) }.add()
+    writes: List<Sql> = [
+      "update rate_table set name = 'other' where id = 1",
+      "update assumption_set set name = 'other' where id = 1",
+      "update study set revision = 2 where id = 1",
+      "update set_table set table_id = (select max(id) from rate_table) where set_id = 1",
+      "insert into set_table values (1, 1)",
+      "delete from set_table where set_id = 1 and table_id = 1",
+      "update study_set set set_id = (select max(id) from assumption_set) where study_id = 1",
+      "insert into study_set values (1, 1)",
+      "delete from study_set where study_id = 1 and set_id > 1",
+      "update study set signed_by = 1, signed_at = now() where id = 1",
+    ]
+    for statement in writes { expect rows_read_to_check(statement) <= 20 }
   })
 }

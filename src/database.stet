@@ -5,6 +5,14 @@ import server/idempotency_sql
 
 pub type Migrations {}
 
+// The trigger that lists a study's sets can't see a link that's being written at the same time.
+const has_sets_listed: Literal = """
+  new.signed_at is null or not exists (
+    select 1 from study_set
+    where study_set.study_id = new.id
+      and (select true from signed_set where signed_set.set_id = study_set.set_id) is null)
+  """
+
 // At startup the server runs any of these that it hasn't run before. To change a table, add a step
 // at the end, and never edit one that has run.
 pub Migrations is db.Schema {
@@ -169,5 +177,77 @@ pub Migrations is db.Schema {
       "index_rate_table_by_original",
       "create index concurrently if not exists rate_table_by_original on rate_table (copied_from)",
     ),
+
+    // The sets that signed-off studies use, whichever program signed them. A rule that found that
+    // out by a join could be planned as a walk through every study, for each link that's written.
+    db.step(
+      "create_signed_set",
+      """
+        create table signed_set (set_id bigint primary key references assumption_set);
+        create function list_signed_sets() returns trigger
+          language plpgsql set search_path from current as $$
+          begin
+            insert into signed_set select set_id from study_set where study_id = new.id
+              on conflict do nothing;
+            return null;
+          end $$;
+        create trigger list_signed_sets after insert or update on study
+          for each row when (new.signed_at is not null) execute function list_signed_sets()
+        """,
+    ),
+    db_rules.on_insert("added_study_has_sets_listed", "study", has_sets_listed),
+    db_rules.on_update("updated_study_has_sets_listed", "study", has_sets_listed),
+    db_rules.on_update("listing_is_final", "signed_set", "false"),
+    db_rules.on_delete("listing_is_kept", "signed_set", "false"),
+    db.step(
+      "fill_signed_set",
+      """
+        insert into signed_set
+        select distinct set_id from study_set join study on study.id = study_set.study_id
+        where study.signed_at is not null
+        on conflict do nothing
+        """,
+    ),
+
+    // These take over from the five rules that had such a join. Unlike a join or an `exists`, a
+    // `(select true …)` is always looked up from the row outside it.
+    db_rules.on_insert(
+      "listed_set_gains_no_table",
+      "set_table",
+      "not exists (select 1 from signed_set where set_id = new.set_id)",
+    ),
+    db_rules.on_delete(
+      "listed_set_loses_no_table",
+      "set_table",
+      "not exists (select 1 from signed_set where set_id = old.set_id)",
+    ),
+    db_rules.on_update(
+      "listed_set_swaps_no_table",
+      "set_table",
+      """
+        not exists (select 1 from signed_set where set_id = old.set_id)
+        and not exists (select 1 from signed_set where set_id = new.set_id)
+        """,
+    ),
+    db_rules.on_update(
+      "listed_set_is_final",
+      "assumption_set",
+      "not exists (select 1 from signed_set where set_id = old.id)",
+    ),
+    db_rules.on_update(
+      "table_of_listed_set_is_final",
+      "rate_table",
+      """
+        not exists (
+          select 1 from set_table
+          where set_table.table_id = old.id
+            and (select true from signed_set where signed_set.set_id = set_table.set_id))
+        """,
+    ),
+    db_rules.drop("signed_set_gains_no_table"),
+    db_rules.drop("signed_set_loses_no_table"),
+    db_rules.drop("signed_set_swaps_no_table"),
+    db_rules.drop("signed_set_is_final"),
+    db_rules.drop("signed_table_is_final"),
   ]
 }

@@ -5,6 +5,7 @@ import server/test_db
 import ./helpers {
   add_account, add_set, add_study, add_table, rates_of, sign, whole_library, with_server,
 }
+import ./main
 
 with scenarios
 
@@ -35,17 +36,19 @@ test "the database itself refuses any write that would change a signed-off study
       ("delete from study_set where study_id = 1", "signed_study_loses_no_set"),
       ("update study_set set study_id = 2 where study_id = 1", "signed_study_swaps_no_set"),
       ("update study_set set study_id = 1 where study_id = 2", "signed_study_swaps_no_set"),
-      ("insert into set_table values (1, 2)", "signed_set_gains_no_table"),
-      ("delete from set_table where set_id = 1", "signed_set_loses_no_table"),
-      ("update set_table set set_id = 2 where set_id = 1", "signed_set_swaps_no_table"),
-      ("update set_table set set_id = 1 where set_id = 2", "signed_set_swaps_no_table"),
-      ("update rate_table set rates = '[]' where id = 1", "signed_table_is_final"),
+      ("insert into set_table values (1, 2)", "listed_set_gains_no_table"),
+      ("delete from set_table where set_id = 1", "listed_set_loses_no_table"),
+      ("update set_table set set_id = 2 where set_id = 1", "listed_set_swaps_no_table"),
+      ("update set_table set set_id = 1 where set_id = 2", "listed_set_swaps_no_table"),
+      ("update rate_table set rates = '[]' where id = 1", "table_of_listed_set_is_final"),
       ("with links as (delete from study_set) delete from study", "signed_study_is_kept"),
       ("update study set name = 'other' where id = 1", "signed_study_is_final"),
-      ("update assumption_set set name = 'other' where id = 1", "signed_set_is_final"),
-      ("update assumption_set set copied_from = 2 where id = 1", "signed_set_is_final"),
-      ("update rate_table set name = 'other' where id = 1", "signed_table_is_final"),
-      ("update rate_table set copied_from = 2 where id = 1", "signed_table_is_final"),
+      ("update assumption_set set name = 'other' where id = 1", "listed_set_is_final"),
+      ("update assumption_set set copied_from = 2 where id = 1", "listed_set_is_final"),
+      ("update rate_table set name = 'other' where id = 1", "table_of_listed_set_is_final"),
+      ("update rate_table set copied_from = 2 where id = 1", "table_of_listed_set_is_final"),
+      ("update signed_set set set_id = 2", "listing_is_final"),
+      ("delete from signed_set", "listing_is_kept"),
       ("delete from assumption_set where id = 1", "foreign_key"),
       ("delete from rate_table where id = 1", "foreign_key"),
       (
@@ -68,10 +71,57 @@ test "the database itself refuses any write that would change a signed-off study
     // A table that has rules can't be truncated at all, so no one rule is named.
     expect refusal_of("truncate study_set") == "other"
     expect refusal_of("truncate set_table") == "other"
+    expect refusal_of("truncate signed_set") == "other"
     expect whole_library(ann) == before
 
     expect refusal_of("update rate_table set name = 'draft' where id = 2") is none
     expect rates_of(ann, 1) == "lapse 0.1 0.2"
+  })
+}
+
+// Study 1 is a draft, which has set 1 and table 1. No study has set 2 or table 2.
+const one_draft: Sql = """
+  insert into rate_table (name, rates) values ('lapse', '[]'), ('spare', '[]');
+  insert into assumption_set (name) values ('base'), ('spare');
+  insert into set_table values (1, 1), (2, 2);
+  insert into study (name) values ('pricing');
+  insert into study_set values (1, 1)
+  """
+
+const signing: Sql = "update study set signed_by = 1, signed_at = now() where id = 1"
+
+const signing_by_replacement: Sql = """
+  with gone as (delete from study where id = 1 returning id, name)
+  insert into study (id, name, signed_by, signed_at) select id, name, 1, now() from gone
+  """
+
+fn expect_set_1_frozen() {
+  expect refusal_of("insert into set_table values (1, 2)") == "listed_set_gains_no_table"
+  expect refusal_of("delete from set_table where set_id = 1") == "listed_set_loses_no_table"
+  expect refusal_of("update rate_table set name = '' where id = 1")
+    == "table_of_listed_set_is_final"
+  expect refusal_of("update rate_table set name = '' where id = 2") is none
+}
+
+test "a study's sets are frozen when another program signs it" {
+  with_server(inserts: [one_draft], () => {
+    expect refusal_of(each(signing, signing_by_replacement)) is none
+    expect_set_1_frozen()
+  })
+}
+
+test "the sets of a study that was signed before they were listed are frozen" {
+  earlier = Migrations.steps[..21]  // create_signed_set is next.
+  settings = ["ADMIN_TOKEN={helpers.admin_token}"]
+  test_db.run(main.main, earlier, settings: settings, inserts: [one_draft, signing], () => {
+    expect_set_1_frozen()
+  })
+}
+
+test "a study can't be signed while one of its sets is left out of the list" {
+  with_server(inserts: [one_draft, "alter table study disable trigger list_signed_sets"], () => {
+    expect refusal_of(signing) == "updated_study_has_sets_listed"
+    expect refusal_of(signing_by_replacement) == "added_study_has_sets_listed"
   })
 }
 
@@ -144,10 +194,11 @@ fn Library.add(self) {
 }
 
 // Makes the write, and counts the rows and index entries that the database reads to accept it.
+// That leaves out the locks that it takes, which are rows too.
 fn rows_read_to_check(statement: Sql) -> Int {
   so_far: Sql = """
     select sum(pg_stat_get_xact_tuples_returned(oid))::bigint from pg_class
-    where relnamespace = 'public'::regnamespace
+    where relnamespace = 'public'::regnamespace and relname not like 'st_rule_turns%'
     """
   with db.Pool = db.new_pool(), db.Db = test_db.of_scene() {
     db.transaction(tx => {

@@ -4,3 +4,4 @@ set -ex
 cd "$(dirname "$0")/.."
 OWNERS=25000 MAX_SECONDS=30 stet test --scripts --only relinking
 COMMON_SETS=10 OTHER_STUDIES=30000 MAX_SECONDS=30 stet test --scripts --only relinking
+COMMON_SETS=10 OTHER_STUDIES=110000 stet test --scripts --only relinking

@@ -29,8 +29,9 @@ def relinking(ann, rex):
         return {table["id"]: table["rates"] for table in all_pages(rex, f"/studies/{study}/rates")}
 
     lapse, interest, expense = [add(ann, "/tables", rates=original) for _ in range(3)]
-    signed, *drafts = add_drafts(OWNERS, add_sets(COMMON_SETS), [lapse, interest, expense])
     add_drafts(OTHER_STUDIES, add_sets(100))
+    signed, *drafts = add_drafts(OWNERS, add_sets(COMMON_SETS), [lapse, interest, expense])
+    sql("analyze rate_table, assumption_set, set_table, study, study_set")  # As it would if idle.
     call(rex, f"/studies/{signed}/sign-off", {"revision": 1})
     at_signing = yielded(signed)
 
@@ -47,11 +48,12 @@ def relinking(ann, rex):
         edited["table"]: [original[0], year_1, *original[2:]],
         raised["tables"][0]["result"]: flat_rates(0.055, 40),
     }
-    assert sql("select copied_from from rate_table where copied_from > 0 order by id") == ["1", "2", "3"]
+    originals = sql("select copied_from from rate_table where copied_from > 0 order by id")
+    assert originals == [lapse, interest, expense]
     assert sql("select id from assumption_set where copied_from > 0") == []
     for copy in copies:
-        sharers = all_pages(rex, f"/tables/{copy}/studies")
-        assert {study["id"]: study["revision"] for study in sharers} == dict.fromkeys(drafts, 4)
+        assert sql(f"select count(*) from set_table where table_id = {copy}") == [len(drafts)]
+    assert sql("select id from study where revision = 4 order by id") == drafts
     assert yielded(drafts[-1]).items() >= copies.items()
     assert yielded(signed) == at_signing and call(rex, f"/studies/{signed}")["revision"] == 1
 

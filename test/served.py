@@ -64,13 +64,14 @@ def flat_rates(rate, years=1000):
 
 
 def sql(statements):
+    """Returns the numbers that they select."""
     psql = ["psql", os.environ["DATABASE_URL"], "-qAt", "-v", "ON_ERROR_STOP=1", "-c", statements]
-    return subprocess.run(psql, check=True, text=True, stdout=subprocess.PIPE).stdout.split()
+    return [int(number) for number in subprocess.check_output(psql).split()]
 
 
 def add_drafts(count, sets, own_tables=()):
     """Adds them in SQL, which is far quicker. With `own_tables`, each also has a set of its own."""
-    ids = sql(f"""
+    return sql(f"""
         alter table study_set disable trigger user;
         create temporary table added as
           select nextval('study_id_seq') as id, nextval('assumption_set_id_seq') as own
@@ -84,8 +85,6 @@ def add_drafts(count, sets, own_tables=()):
         set constraints all immediate;
         alter table study_set enable trigger user;
         select id from added""")
-    sql("analyze rate_table, assumption_set, set_table, study, study_set")  # As an idle Postgres does.
-    return [int(study) for study in ids]
 
 
 @contextmanager

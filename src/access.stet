@@ -76,9 +76,11 @@ type Queue = library | accounts
 // Writes take turns, across all copies of the server. So what a handler has read is still true when
 // it commits, and a long edit never has to start again.
 fn take_turn(edit tx: Tx, by: SignedIn<User>, queue: Queue) {
-  _ = tx.one<Int>(
-    "select 1 from pg_advisory_xact_lock(hashtext(current_schema()), {Int(queue)}::int)"
-  )
+  // Beside widely shared sets, Postgres's `jit` would spend seconds of the turn on quick queries.
+  _ = tx.one<Text>("""
+    select set_config('jit', 'off', true)
+    from pg_advisory_xact_lock(hashtext(current_schema()), {Int(queue)}::int)
+    """)
 
   // The token may have been replaced since the request arrived.
   hash = by.id.token_hash else return

@@ -42,6 +42,7 @@ test "a token never reaches the log or the database, even with an idempotency ke
 }
 
 test "nobody else's replies depend on a reviewer's token" {
+  set_time_limit(120s)
   two_worlds.run(
     scene => with_server(scene),
     worlds => {

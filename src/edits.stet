@@ -9,6 +9,7 @@ import server/http
 import server/row
 import server/verbs { Verbs }
 import ./access { Analyst, SetId, StudyId, TableId, User }
+import ./excerpts
 import ./planner { Audience, Change, Edit, Refusal, SharedTable, Split, Use }
 import ./rate_tables { RateTable }
 import ./rates { Rates }
@@ -136,11 +137,9 @@ data StudyState is Row { id: StudyId, revision: Int, is_signed: Bool }
 fn load(edit tx: Tx, id: TableId) -> SharedTable {
   found = error.found(tx.find<RateTable>(access.rate_tables(), id))
   sets = tx.all<SetUsers>("""
-    select set_id as set, array_agg(study_id) as studies
-    from {access.set_tables()} join {access.study_sets()} using (set_id)
-    where table_id = {id}
-    group by set_id
-    order by set_id
+    select id as set, studies from {excerpts.linked_sets()} linked
+    where id in (select set_id from {access.set_tables()} where table_id = {id})
+    order by id
     """)
 
   var ids = Set<StudyId>()
@@ -151,7 +150,7 @@ fn load(edit tx: Tx, id: TableId) -> SharedTable {
     """)
   state_of = Map.of(states, state => (state.id, state))
 
-  usage = sets.flat_map(users => users.studies.sorted_by(study => study.value).map(study => {
+  usage = sets.flat_map(users => users.studies.map(study => {
     state = state_of.get(study) else panic("a foreign key keeps each link's study")
     Use { study, set: users.set, revision: state.revision, is_signed: state.is_signed }
   }))

@@ -284,3 +284,31 @@ test "no write is made if its token is replaced while it waits for its turn" {
     )
   })
 }
+
+// ## Query parameters
+
+test "a basis change or a sign-off that asks for a dry run isn't made" {
+  with_server(() => {
+    (ann, rex) = add_separate_studies(1)
+    doubling = `{"studies":[1],"changes":[{"table":1,"multiply_by":2}]}`
+    refused = [
+      (ann, "/basis-changes?dry_run=1", doubling, "dry_run"),
+      (ann, "/basis-changes?check=stale", doubling, "check"),
+      (ann, "/basis-changes/preview?x=1", doubling, "x"),
+      (rex, "/studies/1/sign-off?dry_run", `{"revision":1}`, "dry_run"),
+    ]
+    for (client, target, body, name) in refused {
+      reply = client.post(target, body)
+      expect reply.status() == 400
+      expect reply.text_at("error") == "{name}: a POST takes no query parameter"
+      expect anonymous().post(target, body).status() == 401
+    }
+
+    study = ann.get("/studies/1")
+    expect study.int_at("revision") == 1 and study.json_at("signed_at") == "null"
+    expect rates_of(ann, 1) == "lapse 0.1 0.2"
+    expect ann.post("/basis-changes?", doubling).status() == 200
+    expect rates_of(ann, 1) == "lapse 0.2 0.4"
+    expect ann.get("/studies?x=1").status() == 200
+  })
+}

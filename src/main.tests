@@ -1,6 +1,8 @@
 // Scenes about the whole server: callers who act at once, faults, and who may call each route.
 import tasks
+import url
 import server/scenarios { Reply, TestClient, anonymous, kill, set_peer, start }
+import server/test_db
 import ./helpers {
   add_account, add_set, add_study, add_table, basis_for, ids_at, rates_of, set_rate, sign, times,
   with_server,
@@ -310,5 +312,39 @@ test "a basis change or a sign-off that asks for a dry run isn't made" {
     expect ann.post("/basis-changes?", doubling).status() == 200
     expect rates_of(ann, 1) == "lapse 0.2 0.4"
     expect ann.get("/studies?x=1").status() == 200
+  })
+}
+
+test "a good POST is refused with any query parameter, which is named, and changes nothing" (
+  parameter: url.Param,
+) {
+  with_server(() => {
+    (ann, rex) = add_separate_studies(1)
+    (admin, before) = (helpers.admin(), helpers.whole_library(ann))
+    basis = `{"studies":[1],"changes":[{"table":1,"multiply_by":2}]}`
+    posts = [
+      (ann, "/tables", `{"name":"lapse","rates":[{"year":1,"rate":0.1}]}`),
+      (ann, "/sets", `{"name":"base","tables":[1]}`),
+      (ann, "/studies", `{"name":"term","sets":[1]}`),
+      (ann, "/tables/1/edits", `{"studies":[1],"rates":[{"year":1,"rate":0.5}]}`),
+      (ann, "/tables/1/years", `{"rates":[{"year":3,"rate":0.5}]}`),
+      (ann, "/basis-changes/preview", basis),
+      (ann, "/basis-changes", basis),
+      (rex, "/studies/1/sign-off", `{"revision":4}`),
+      (admin, "/accounts", `{"name":"eve","role":"admin"}`),
+      (admin, "/accounts/2/token", ""),
+    ]
+    for (client, path, body) in posts {
+      for query in ["x=1", "dry_run=1", "studies=1", "&limit&", url.build_query([parameter])] {
+        reply = client.post("{path}?{query}", body)
+        expect reply.status() == 400
+        name = url.parse_query(query)[0].name
+        if name.bytes.is_ascii() and name.size < 50 { expect reply.text_at("error").contains(name) }
+      }
+    }
+
+    expect helpers.whole_library(ann) == before
+    expect test_db.rows("select id from account").size == 3
+    for (client, path, body) in posts { expect client.post("{path}?", body).status() is 200 | 201 }
   })
 }

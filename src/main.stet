@@ -19,6 +19,7 @@ import ./edits
 import ./added_years
 import ./basis_changes
 import ./large_replies
+import ./queries
 
 // Only these write to the database. One that changes a study's rates has to raise its revision, so
 // have it check its rows as make_edit does.
@@ -77,6 +78,7 @@ fn main() {
         request => access.sign_in(request, admin_token),
         http.json_errors,
         add_routes,
+        order: queries.Strict {},
       )
     }
   })

@@ -323,14 +323,14 @@ test "a good POST is refused with any query parameter, which is named, and chang
     (admin, before) = (helpers.admin(), helpers.whole_library(ann))
     basis = `{"studies":[1],"changes":[{"table":1,"multiply_by":2}]}`
     posts = [
-      (ann, "/tables", `{"name":"lapse","rates":[{"year":1,"rate":0.1}]}`),
-      (ann, "/sets", `{"name":"base","tables":[1]}`),
-      (ann, "/studies", `{"name":"term","sets":[1]}`),
       (ann, "/tables/1/edits", `{"studies":[1],"rates":[{"year":1,"rate":0.5}]}`),
       (ann, "/tables/1/years", `{"rates":[{"year":3,"rate":0.5}]}`),
       (ann, "/basis-changes/preview", basis),
       (ann, "/basis-changes", basis),
       (rex, "/studies/1/sign-off", `{"revision":4}`),
+      (ann, "/tables", `{"name":"lapse","rates":[{"year":1,"rate":0.1}]}`),
+      (ann, "/sets", `{"name":"base","tables":[1]}`),
+      (ann, "/studies", `{"name":"term","sets":[1]}`),
       (admin, "/accounts", `{"name":"eve","role":"admin"}`),
       (admin, "/accounts/2/token", ""),
     ]

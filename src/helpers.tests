@@ -12,11 +12,11 @@ import ./rates { Rate, Year, YearRate }
 
 pub const admin_token: Str = "the admin's token for tests"
 
-pub fn with_server(inserts: [Sql] = [], scene: fn()) {
+pub fn with_server(inserts: [Sql] = [], connections: Int = 16, scene: fn()) {
   test_db.run(
     main.main,
     database.Migrations.steps,
-    settings: ["ADMIN_TOKEN={admin_token}"],
+    settings: ["ADMIN_TOKEN={admin_token}", "SQL_POOL={connections}"],
     inserts: inserts,
     scene,
   )

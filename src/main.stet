@@ -36,8 +36,10 @@ claim never uses Db.write except [
   large_replies.keep,
 ]
 
-fn add_routes(edit router: http.Router<User>) {
-  accounts.add_routes(edit router)
+fn add_routes(edit router: http.Router<User>, for_tokens: db.Database) {
+  from for_tokens
+
+  accounts.add_routes(edit router, for_tokens)
   rate_tables.add_routes(edit router)
   assumption_sets.add_routes(edit router)
   studies.add_routes(edit router)
@@ -66,6 +68,7 @@ fn main() {
   var opened = db.open_from_settings(db.all_read_committed())
   opened.acquire_timeout = access.write_time_limit
   opened.migrate<database.Migrations>()
+  for_tokens = accounts.open_for_tokens()
 
   // Up to four cores serve requests. They share what's created above, and the database's
   // connections. Each has its own copy of anything that's created inside this call.
@@ -77,7 +80,7 @@ fn main() {
         http_config,
         request => access.sign_in(request, admin_token),
         http.json_errors,
-        add_routes,
+        router => add_routes(edit router, for_tokens),
         order: queries.Strict {},
       )
     }

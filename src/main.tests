@@ -287,28 +287,29 @@ test "no write is made if its token is replaced while it waits for its turn" {
   })
 }
 
-test "no queue of the library's writes holds up an admin, however few connections there are" (
-  chores: [Chore; 20],
+test "no queue of the library's writes holds up replacing a token, however few connections there are" (
+  chores: [Chore; 30],
 ) {
   with_server(connections: each(2, 16), () => {
     (ann, rex) = add_separate_studies(chores.size)
     (ada, _) = (add_account("ada", :admin).with_timeout(10m), add_account("amy", :analyst))
     set_peer("sql", :slow(500ms))
-    when_idle = time_account_writes(ada)
+    when_idle = time_replacement(ada)
     _ = tasks.all(
       () => tasks.map_index(chores.size, i => chores[i].run(ann, rex, i + 1)),
       () => {
         _ = tasks.sleep(15s)
-        expect time_account_writes(ada) < when_idle + 1s
+
+        // It may take some more round trips to open a connection, and to prepare its statements.
+        expect time_replacement(ada) < when_idle + 5s
       },
     )
   })
 }
 
-fn time_account_writes(admin: TestClient) -> Duration {
+fn time_replacement(admin: TestClient) -> Duration {
   began = Clock.monotonic()
   expect admin.post("/accounts/5/token", "").status() == 201
-  expect admin.post("/accounts", `{"name":"eve","role":"analyst"}`).status() == 201
   Clock.monotonic() - began
 }
 

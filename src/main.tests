@@ -287,18 +287,16 @@ test "no write is made if its token is replaced while it waits for its turn" {
   })
 }
 
-test "no queue of the library's writes holds up replacing a token, however few connections there are" (
-  chores: [Chore; 30],
-) {
+test "no queue of the library's writes holds up replacing a token, however few connections there are" {
   with_server(connections: each(2, 16), () => {
-    (ann, rex) = add_separate_studies(chores.size)
+    (ann, rex) = add_separate_studies(40)
     (ada, _) = (add_account("ada", :admin).with_timeout(10m), add_account("amy", :analyst))
     set_peer("sql", :slow(500ms))
     when_idle = time_replacement(ada)
     _ = tasks.all(
-      () => tasks.map_index(chores.size, i => chores[i].run(ann, rex, i + 1)),
+      () => tasks.map_index(40, i => Chore.all[i % Chore.all.size].run(ann, rex, i + 1)),
       () => {
-        _ = tasks.sleep(15s)
+        _ = tasks.sleep(40s)  // By now each has signed in, and most are still waiting.
 
         // It may take some more round trips to open a connection, and to prepare its statements.
         expect time_replacement(ada) < when_idle + 5s

@@ -1,5 +1,7 @@
 #!/usr/bin/env python3
 """Runs the built server on basis changes that take nearly all the memory that a preview may."""
+import os
+
 from served import add, add_drafts, call, flat_rates, running_server, sql
 
 
@@ -8,7 +10,8 @@ def preview_and_change(ann, studies, tables):
     body = {"studies": studies, "changes": changes}
     body["check"] = call(ann, "/basis-changes/preview", body)["check"]
     call(ann, "/basis-changes", body, key=body["check"])
-    assert sql(f"select id from study where id >= {studies[0]} and revision = 2 order by id") == studies
+    revised = sql(f"select id from study where id >= {studies[0]} and revision = 2 order by id")
+    assert revised == studies
 
 
 def many_drafts(ann):
@@ -21,5 +24,15 @@ def many_drafts(ann):
     preview_and_change(ann, add_drafts(60_000, [base, copy["id"]]), tables)
 
 
+def one_of_many(ann, sets, drafts):
+    """The reply is small, but the change reads every draft's links, and then reads them back."""
+    table = add(ann, "/tables", rates=flat_rates(0.05, 10))
+    studies = add_drafts(drafts, [add(ann, "/sets", tables=[table]) for _ in range(sets)])
+    preview_and_change(ann, studies[:1], [table])
+
+
 with running_server() as (analyst, _):
-    many_drafts(analyst)
+    if "SETS" in os.environ:  # As in slow/large_cases.sh.
+        one_of_many(analyst, int(os.environ["SETS"]), int(os.environ["DRAFTS"]))
+    else:
+        many_drafts(analyst)

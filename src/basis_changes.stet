@@ -18,10 +18,17 @@ import ./excerpts { Excerpt, Reading }
 import ./large_replies
 import ./rates { Rate, Rates }
 
+// A change has to fit wherever its preview did. It also reads its rows back and keeps its reply,
+// which takes two or three times the memory and CPU time. Only one runs at a time.
+const preview_memory = 256 << 20
+const preview_cpu = 4s
+pub const change_cpu = preview_cpu * 4
+
 pub fn add_routes(edit router: http.Router<User>) {
-  heavy = http.Options { time_limit: access.write_time_limit, cpu: 2s }
-  router.with(heavy, group => {
-    group.read("POST /basis-changes/preview", preview)
+  for_preview = http.Options { ..access.patient, cpu: preview_cpu, memory: preview_memory }
+  for_change = http.Options { ..access.patient, cpu: change_cpu, memory: preview_memory * 8 }
+  router.with(for_preview, group => group.read("POST /basis-changes/preview", preview))
+  router.with(for_change, group => {
     large_replies.change(edit group, "POST /basis-changes", change_basis)
   })
 }

@@ -67,6 +67,7 @@ fn main() {
   // Writes take turns (access.stet), and each has to see what was saved while it waited.
   var opened = db.open_from_settings(db.all_read_committed())
   opened.acquire_timeout = access.write_time_limit
+  opened.idle_transaction_timeout = basis_changes.change_cpu  // It's idle while that computes.
   opened.migrate<database.Migrations>()
   for_tokens = accounts.open_for_tokens()
 

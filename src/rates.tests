@@ -40,3 +40,43 @@ test "a year that the table already has is found, whatever its rate" {
   added = parse(`[{"year":4,"rate":0.1},{"year":3,"rate":0.2}]`)
   expect existing_year([YearRate { year: 3, rate: each(0.2, 0.5) }], added) == 3
 }
+
+// ## How a number is written
+
+// Returns the rate that the JSON is read as, or why it's refused.
+fn reading_of<T: Json + Owned>(number: Str) -> Text {
+  json.encode(json.decode<T>(number) catch e { return "{e}" })
+}
+
+// The JSON library reads this by itself, and is right about any number that has no exponent.
+type UsualRate = Decimal(9) where -1_000_000 < it < 1_000_000
+
+type Shift = Int where -30 <= it <= 30
+
+test "a number is read or refused alike, with an exponent or without" (
+  is_negative: Bool,
+  digits: u32,
+  fraction: u16?,
+  shift: Shift,
+) {
+  (sign, after) = (if is_negative { "-" } else { "" }, fraction.map(n => "{n}") else "")
+  zeros = "0".repeat(40)
+  padded = "{zeros}{digits}{after}{zeros}"
+  point = padded.size - 40 - after.size + shift
+  whole = padded[..point].bytes.find_where(digit => digit != '0') else point - 1
+  plain = "{sign}{padded[whole..point]}.{padded[point..]}"
+
+  mantissa = if after.is_empty() { "{sign}{digits}" } else { "{sign}{digits}.{after}" }
+  exponent = if shift < 0 { "-{(-shift).zero_pad(2)}" } else { "+{shift}" }
+  for written in [plain, "{mantissa}e{shift}", "{mantissa}E{exponent}"] {
+    expect reading_of<Rate>(written) == reading_of<UsualRate>(plain)
+  }
+}
+
+test "a vast exponent is refused for the right reason, and other values as usual" {
+  vast = "9".repeat(30)
+  expect reading_of<Rate>("1e-{vast}") == "must have at most 9 digits after the point"
+  for other in ["1e{vast}", "0e-{vast}", "null", "true", "[]", `"0.5"`, `"1e-10"`, `"text"`] {
+    expect reading_of<Rate>(other) == reading_of<UsualRate>(other)
+  }
+}

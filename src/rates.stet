@@ -1,14 +1,51 @@
 // The contents of a rate table, and what a change does to them.
+import format
 import json { Json }
+import server/row_ids
 
 // A policy year, an age or a calendar year, as the table's author chooses.
 pub type Year = Int where 0 <= it <= 9999
 
+pub type NinePlaces = Decimal(9)
+
+// The JSON library says that a number such as 1.5e-9 is out of range. This reads the same numbers
+// as it does, and only corrects that reason.
+pub NinePlaces is Json {
+  fn put_to(self, edit out: json.Out, _: format.Levels) { out.put_units(@units, 9) }
+
+  fn get_from<I: format.Reader of json.In>(edit input: I, _: format.Levels) -> NinePlaces? {
+    if input.units(9) is some(units) { return NinePlaces.units(units) }
+    if input.own(reader => refused_number(reader)) is some(number) and has_extra_places(number) {
+      input.is_unlike("must have at most 9 digits after the point")
+    }
+
+    none
+  }
+}
+
+// This reads from a copy, so that the reader keeps its own reason.
+fn refused_number(reader: json.In) -> json.Number? {
+  var ahead = copy reader
+  json.get<json.Number>(edit ahead)
+}
+
+fn has_extra_places(number: json.Number) -> Bool {
+  written = number.source.lower_ascii()
+  (mantissa, exponent) = written.cut('e')
+  (whole, fraction) = mantissa.cut('.')
+  digits = "{whole}{fraction else ""}"
+  last = digits.bytes.find_last_where(digit => digit is '1'..='9') else return false
+  places = last + 1 - whole.size
+  power = exponent else return places > 9
+  (power.to_int() else return power.starts_with("-")) < places - 9
+}
+
 // At most 15 digits, so that a client which reads JSON numbers as floats doesn't round one.
-pub type Rate = Decimal(9) where -1_000_000 < it < 1_000_000
+pub type Rate = NinePlaces where -1_000_000 < it < 1_000_000
 
 pub data YearRate { year: Year, rate: Rate }
 pub YearRate is Json
+pub YearRate is row_ids.Searchable { skip rate }  // It's a number, though its reader is our own.
 
 pub type Rates = List<YearRate>
   where 1 <= it.size <= 1000 and has_distinct_years(it),

@@ -209,6 +209,29 @@ test "a table that only signed-off studies use gains no years, until a draft use
 
 // ## Callers who act at once, and faults
 
+test "a study that's built from a signed-off study's sets lacks the years that the drafts gained" {
+  with_server(() => {
+    (ann, rex) = (add_account("ann", :analyst), add_account("rex", :reviewer))
+    original = add_table(ann, "Interest")
+    first_set = add_set(ann, [original])
+    (signed, draft) = (add_study(ann, [first_set]), add_study(ann, [first_set]))
+    expect sign(rex, signed).status() == 200
+    first_copy = add_year(ann, original, 41, 0.03)
+    expect first_copy.int_at("copied_from") == original
+
+    from_signed = add_study(ann, [first_set])
+    from_draft = add_study(ann, [ann.get("/studies/{draft}").int_at("sets.0")])
+    expect rates_of(ann, from_signed) == "Interest 0.1 0.2"
+    expect rates_of(ann, from_draft) == "Interest 0.1 0.2 0.03"
+
+    second_copy = add_year(ann, original, 41, 0.04)
+    expect second_copy.status() == 200 and second_copy.int_at("copied_from") == original
+    expect second_copy.int_at("id") != first_copy.int_at("id")
+    expect [signed, draft, from_signed, from_draft].map(study => rates_of(ann, study))
+      == ["", " 0.03", " 0.04", " 0.03"].map(added => "Interest 0.1 0.2{added}")
+  })
+}
+
 test "added years end a reading of a draft, but not of a signed-off study" {
   with_three_drafts((ann, rex) => {
     is_signed = each(false, true)

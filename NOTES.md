@@ -1,8 +1,7 @@
 # Notes
 
 ## Open questions about the spec
-- **Should a table that a signed-off study uses be able to gain years?** The ticket gives the years to every study that uses the table, but rule 1 forbids that for one that's signed off. So the drafts get them in one shared copy, as in an edit for all of them, and the reply is that copy, with its new id. The signed-off studies keep the original. The alternative is to refuse, which would leave those drafts to be rebuilt.
-- **And if only signed-off studies use it?** No study could get the years, so a request that's otherwise good gets 409 `signed_off`, which the ticket doesn't list. Build a draft from their sets first. The alternative is a 200 with a copy that nothing uses, which would mislead someone who sends the original's id after the drafts have moved to a copy.
+None.
 
 ## Rules that must always hold
 1. A signed-off study always yields exactly the rates it had at signing.
@@ -11,13 +10,15 @@
 4. Chosen studies that shared a table before the edit still share one afterward.
 5. If I read a study's rates from the first page to the last, and sign with the revision on any of those pages, then I sign off exactly the rates that I was shown, or I'm refused.
 6. Only analysts build and edit, and only reviewers sign off.
-7. Once a token is replaced, no write begins with it, even one that was already sent.
+7. Once a token is replaced, no write begins with it, even one that was already sent. The library's writes don't hold up replacing it.
 8. A signed-off study names the reviewer who signed it, and no one else.
 9. A basis change happens whole or not at all. Nobody can read or sign off a study that has only part of it.
 10. If I send a preview's check, I get exactly what that preview showed, or nothing changes.
 11. A basis change leaves the same rates and sharing as making its edits one at a time, in any order, and copies no more records.
 12. Adding years never alters or removes a rate that was already there.
 13. A request adds all of its years or none, and one that's refused changes nothing.
+14. The database itself refuses any change to a signed-off study, its sets, its tables or the links between them.
+15. A write never goes ahead while ignoring a query parameter.
 
 ## Other rules
 - Names needn't be unique, and a copy keeps its original's name. Ids may have gaps.
@@ -39,9 +40,12 @@
 - An `after` for a study's rates gets 400 if it's from another study or another list, or names a revision that the study has never had.
 - The words of `stale_revision` say to read the rates again from the start. They don't give the new revision, which could be signed unread.
 - A repeat of an `Idempotency-Key` gets the first reply word for word, for a day, even if a name in it has since been corrected. A basis change's reply is kept whatever its size. The repeat of an edit whose reply passed 1 MiB, which takes some 30,000 copied sets, gets 409 `already_done`.
-- A preview ignores an `Idempotency-Key`, and neither waits for writes nor holds them up.
-- A `check` stands for what its preview said, and not for who asked or how the request was worded. It never expires, and any other text gets `stale_preview`. A preview that's sent a `check` tests it as the basis change would.
+- A preview ignores an `Idempotency-Key`, and doesn't wait for writes or take their turn. But many previews at once can slow a write.
+- A `check` stands for what its preview said, and not for who asked or how the request was worded. It never expires, so it works again if the rates are put back. Any other text gets `stale_preview`. A preview that's sent a `check` tests it as the basis change would.
 - A basis change that has a `check` gets `stale_preview` if its preview would now be refused, as when a chosen study has since been signed off. A new preview gives the reason.
 - A null in a basis change gets 400, since a `check` or `years` that was taken as left out would change more than was meant.
 - A chosen study that doesn't exist gets `table_not_used`.
 - A change with copies may name a table that no chosen study uses. That table isn't reached, and its copies still are.
+- A `POST` with a query parameter gets its 400 before its caller's role or its body is looked at. A stranger still gets 401, and an unknown path 404.
+- Adding an account may wait behind a long queue of the library's writes.
+- A rate that's both too large and has too many digits after the point is told about its digits.

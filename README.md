@@ -14,6 +14,8 @@ A *basis change* does that to many tables in one step, and can be previewed firs
 
 `stet build` writes the program to tmp/main. Set DATABASE_URL to a database on Postgres 14 or later, where it creates its own tables. It listens on 127.0.0.1:8080, unless you set HOST or PORT.
 
+It opens up to 16 connections to the database, or SQL_POOL of them, and one more for replacing a token. Set that to at least 2, or signing in waits for any write that's running.
+
 ```sh
 export ADMIN_TOKEN=$(openssl rand -hex 16)
 tmp/main &
@@ -76,6 +78,8 @@ A name has 1 to 200 characters, and a year is 0 to 9999. A rate is an exact deci
 
 A list has up to 100 `items`, or `?limit=` of them. If it has a `next`, pass that as `?after=`. The pages of a study's rates all belong to one revision: if that has changed, the `next` gets 409 `stale_revision`, and you read again from the start.
 
+A `POST` takes no query parameter. If it has one, it gets 400, which names it. So there's no dry run, apart from a basis change's preview.
+
 To retry a write safely, send an `Idempotency-Key` header.
 
 A refusal has an `error`, and changes nothing. These also have a `code`: `signed_off`, `stale_revision`, `stale_preview`, `table_not_used` and `token_is_a_setting` (409), and `unknown_table`, `unknown_set`, `unknown_year`, `year_exists`, `too_many_rates`, `table_reached_twice`, `rate_out_of_range` and `too_many_tables` (422).
@@ -85,6 +89,8 @@ A refusal has an `error`, and changes nothing. These also have a `code`: `signed
 Every draft that uses the table gets the new years, and they go on sharing them. The table's original and its earlier copies are left alone. It's refused with `year_exists` if the table has one of the years already, and with `too_many_rates` if it would have over 1,000.
 
 A signed-off study never gains years. If one uses the table, the drafts move to one copy, as in an edit for all of them. The reply is then that copy, so use its `id` from there on. If only signed-off studies use the table, you get 409 `signed_off`: build a draft from their sets first.
+
+**A signed-off study's sets keep the old years,** and so does any new study that's built from them. To get the added years, build it from a draft's sets. Sending the years to the original's id again makes a second copy, whose rates may differ from the first's.
 
 ### Basis changes
 
@@ -147,7 +153,7 @@ This too trusts the change's own list of its copies, and looks at no other rows.
 - If a page of a study's rates is given for another page's `next`, the two have the same study and revision. A page that has tables takes them and its revision from the same query. What that query finds is only tested.
 - The test for an analyst, or for a reviewer, admits just the callers with that role. Except for a preview, they and admins are only admitted after the step that waits for their turn to write and checks their token again. The compiler checks that only nine `POST` handlers, and the step that keeps a reply for retries, write to the service's tables. The preview isn't one of them.
 
-**Checked by the database** at every commit, even another program's: a signed-off study, its sets, its tables and the links between them can't be changed, deleted or replaced, and it gains no link. That leaves out the signer's account, and an original that's only named in a `copied_from`. These rules stop mistakes, and not someone who means to get past them: anyone who may write to the database can skip them by changing a setting of their session. Nor does the database raise a draft's revision when another program changes its rates.
+**Checked by the database** at every commit, even another program's: a signed-off study, its sets, its tables and the links between them can't be changed, deleted or replaced, and it gains no link. For that, a trigger lists its sets in signed_set when it's signed. That leaves out the signer's account, and an original that's only named in a `copied_from`. These rules stop mistakes, and not someone who means to get past them: anyone who may write to the database can skip them by changing a setting of their session. Nor does the database raise a draft's revision when another program changes its rates.
 
 **Only tested:**
 
@@ -157,14 +163,16 @@ This too trusts the change's own list of its copies, and looks at no other rows.
 - That a basis change's body is read as it's meant, that no page or preview shows part of one, and that only a different preview makes a check stale.
 - That a page's rates are those of its revision, even during edits, that a reading misses no table, and that only a new revision interrupts it.
 - That a sign-off saves its signature, on just that study, and that a study's record shows its signer's current name and nothing else of the account.
-- Which role each route asks for, whose a token is, that a replaced one is refused, and that tokens stay out of the log, the database and others' replies.
+- Which role each route asks for, whose a token is, that a replaced one is refused, that replacing it doesn't wait for the library's writes, and that tokens stay out of the log, the database and others' replies.
+- That a `POST` with a query parameter is refused, and that a refused number is given the right reason.
+- That a basis change has enough memory if its preview did, and that sets which don't hold a table don't slow a change to it.
 - That writes really take turns, that a slow edit gets through beside other writes, and that races, crashes and retries keep the rules.
 
 src/model.tests judges generated histories of edits, added years and sign-offs by the spec's words. It also compares generated basis changes with their previews, and with their edits made one at a time in a random order.
 
 ## Speed
 
-An edit's time grows with the links that it moves. Moving 1,000 studies to 100 copied sets each took about 7 s, and 10,000 studies took 70 to 90 s. Writes take turns, so others wait for such an edit, but reads don't. A write is rolled back if it passes five minutes, counting that wait, or is still running about ten seconds after the server is told to stop.
+An edit's time grows with the links that it moves, and not with the sets that don't hold its table. Moving 1,000 studies to 100 copied sets each took about 7 s, and 10,000 studies took 70 to 90 s. Relinking 10,000 sets took 2 s on a slower machine, even beside 110,000 other studies of 100 sets. Writes take turns, so others wait for such an edit, but reads don't. A write is rolled back if it passes five minutes, counting that wait, or is still running about ten seconds after the server is told to stop.
 
 Even a small edit reads every link by which a study reaches the table, which takes about a second for each million. Two million fit in a request's memory. At three million, such as 30,000 studies that each have the table in 100 sets, an edit fails with 500 and changes nothing.
 
@@ -180,6 +188,8 @@ These basis changes were timed on a slower machine, where that edit for 1,000 st
 | 1,000 drafts of 100 sets each, and 200 tables | 1 s | 16 to 55 s | 13 MB |
 | 10,000 such drafts | 4 s | 7 s in place, or about 3 minutes if every set is copied | 22 MB |
 
-A basis change has an edit's five minutes, and other writes wait for it. It may have 100 changes and reach 200 tables, and its 2 MB body holds about 60,000 `rates` of nine places. Planning takes about a second for each 100 million ways from a study through a set to a table that's reached, which is what the last row has. At about twice that, the change or its preview fails with 500 and changes nothing.
+A basis change has an edit's five minutes, and other writes wait for it. It may have 100 changes and reach 200 tables, and its 2 MB body holds about 60,000 `rates` of nine places. Planning takes about a second for each 100 million ways from a study through a set to a table that's reached, which is what the last row has.
+
+A preview may use 256 MiB of memory and 4 s of CPU time, and past those it fails with 507 or 500. That's enough for 60,000 drafts that each use 200 tables, and not for 80,000. The change needs two or three times as much, and may use 2 GiB and 16 s, so one whose preview passed doesn't run out of memory. Give the server room for that: it lowers a request's limit when it's short of memory itself.
 
 The reply to a basis change that has an `Idempotency-Key` is stored in the database. After 25 hours, the next such change clears it away.

@@ -48,4 +48,5 @@ None.
 - A change with copies may name a table that no chosen study uses. That table isn't reached, and its copies still are.
 - A `POST` with a query parameter gets its 400 before its caller's role or its body is looked at. A stranger still gets 401, and an unknown path 404.
 - Adding an account may wait behind a long queue of the library's writes.
+- While a very large basis change or preview computes, any request on the same core waits for that, even a token's replacement. For 60,000 drafts and 200 tables, that's a second or two.
 - A rate that's both too large and has too many digits after the point is told about its digits.

@@ -190,6 +190,6 @@ These basis changes were timed on a slower machine, where that edit for 1,000 st
 
 A basis change has an edit's five minutes, and other writes wait for it. It may have 100 changes and reach 200 tables, and its 2 MB body holds about 60,000 `rates` of nine places. Planning takes about a second for each 100 million ways from a study through a set to a table that's reached, which is what the last row has.
 
-A preview may use 256 MiB of memory and 4 s of CPU time, and past those it fails with 507 or 500. That's enough for 60,000 drafts that each use 200 tables, and not for 80,000. The change needs two or three times as much, and may use 2 GiB and 16 s, so one whose preview passed doesn't run out of memory. Give the server room for that: it lowers a request's limit when it's short of memory itself.
+A preview may use 256 MiB of memory and 8 s of CPU time, and past those it fails with 507 or 500. That's enough for 60,000 drafts that each use 200 tables, and not for 80,000. The change needs two or three times as much, and may use 2 GiB and 24 s, so one whose preview passed doesn't run out of memory. Give the server room for that: it lowers a request's limit when it's short of memory itself.
 
 The reply to a basis change that has an `Idempotency-Key` is stored in the database. After 25 hours, the next such change clears it away.

@@ -21,8 +21,8 @@ import ./rates { Rate, Rates }
 // A change has to fit wherever its preview did. It also reads its rows back and keeps its reply,
 // which takes two or three times the memory and CPU time. Only one runs at a time.
 const preview_memory = 256 << 20
-const preview_cpu = 4s
-pub const change_cpu = preview_cpu * 4
+const preview_cpu = 8s
+pub const change_cpu = preview_cpu * 3
 
 pub fn add_routes(edit router: http.Router<User>) {
   for_preview = http.Options { ..access.patient, cpu: preview_cpu, memory: preview_memory }

@@ -83,7 +83,7 @@ fn plan_table(found: Excerpt, chosen: Set<StudyId>, id: TableId, after: Rates) -
     :copied
   }
 
-  studies = users.intersection(chosen).keys().sorted_by(study => study.value)
+  studies = users.keys().filter(study => chosen.has(study)).sorted_by(study => study.value)
   TablePlan { outcome, rates: after, studies }
 }
 

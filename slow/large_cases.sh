@@ -1,9 +1,24 @@
 #!/bin/sh
-# Runs some of the scripts in test/ on libraries that are too large for the gate.
-set -ex
-cd "$(dirname "$0")/.."
-OWNERS=25000 MAX_SECONDS=30 stet test --scripts --only relinking
-COMMON_SETS=10 OTHER_STUDIES=30000 MAX_SECONDS=30 stet test --scripts --only relinking
-COMMON_SETS=10 OTHER_STUDIES=110000 stet test --scripts --only relinking
-SETS=100 DRAFTS=90000 stet test --scripts --only many_drafts
-SETS=1 DRAFTS=1200000 stet test --scripts --only many_drafts
+# Runs some of the scripts in test/ on libraries that are too large for the gate, each in a new
+# database. It takes about a quarter of an hour.
+set -eu
+top=$(cd "$(dirname "$0")/.." && pwd)
+scratch=$(mktemp -d)
+trap 'rm -rf "$scratch"' EXIT
+(cd "$top" && stet build)
+export PROGRAM="$top/tmp/main" PORT=18080 URL=http://127.0.0.1:18080
+unset DATABASE_URL
+
+run() {
+  script=$1
+  shift
+  echo "$script with $*"
+  cd "$(mktemp -d "$scratch/case.XXXXXX")"
+  env "$@" "$top/kit/bin/with-database" "$top/test/$script"
+}
+
+run relinking.py OWNERS=25000 MAX_SECONDS=30
+run relinking.py COMMON_SETS=10 OTHER_STUDIES=30000 MAX_SECONDS=30
+run relinking.py COMMON_SETS=10 OTHER_STUDIES=110000
+run many_drafts.py SETS=100 DRAFTS=90000
+run many_drafts.py SETS=1 DRAFTS=1200000

@@ -14,6 +14,10 @@ STUDIES = int(os.environ.get("STUDIES", 1000))
 
 
 def call(token, path, body=None, status=200, key=None):
+    return json.loads(fetch(token, path, body, status, key))
+
+
+def fetch(token, path, body=None, status=200, key=None):
     request = urllib.request.Request(
         os.environ["URL"] + path,
         data=None if body is None else json.dumps(body, indent=2).encode(),
@@ -31,7 +35,7 @@ def call(token, path, body=None, status=200, key=None):
     if (seconds := time.monotonic() - began) > 0.5:
         print(f"{path} took {seconds:.1f} s", flush=True)
     assert reply.status == status, (path, reply.status, text[:300])
-    return json.loads(text)
+    return text
 
 
 def wait_until_up():

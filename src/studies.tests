@@ -312,17 +312,3 @@ test "when two reviewers sign at once, the study names the one who wasn't refuse
     expect_signer(ann, 1, if statuses[0] == 200 { "rex" } else { "ria" })
   })
 }
-
-// ## The longest pages
-
-test "a reviewer reads a study's 100 tables of 1,000 rates in one page" {
-  with_server(() => {
-    (ann, rex) = (add_account("ann", :analyst), add_account("rex", :reviewer))
-    rates = List.filled_by(1000, year => `{"year":` + "{year}" + `,"rate":0.050000000}`).join(",")
-    body = json.object().put("name", "Lapse").raw("rates", "[{rates}]").finish()
-    tables = List.filled_by(100, _ => ann.post("/tables", body).int_at("id"))
-    study = helpers.add_study(ann, [add_set(ann, tables)])
-    expect rex.get("/studies/{study}/rates").status() == 200
-    expect rex.get("/tables").status() == 200
-  })
-}

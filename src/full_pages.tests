@@ -3,7 +3,6 @@
 import json
 import sql
 import server/scenarios { Reply, TestClient }
-import server/test_db
 import ./helpers { add_account, add_set, add_study, with_server }
 import ./rates { Rate, YearRate }
 

@@ -51,9 +51,17 @@ pub type Rates = List<YearRate>
   where 1 <= it.size <= 1000 and has_distinct_years(it),
     "must have 1 to 1000 rates, each for a different year"
 
+// This runs for every table that's read. Those are in order of year, and so need no search.
 fn has_distinct_years(rates: [YearRate]) -> Bool {
+  claim result == every i in 0..rates.size { not has_year(rates[..i], rates[i].year) }
+
+  var latest = -1
   for at, entry in rates {
-    if rates[..at].any(earlier => earlier.year == entry.year) { return false }
+    if entry.year > latest {
+      latest = entry.year
+    } else if rates[..at].any(earlier => earlier.year == entry.year) {
+      return false
+    }
   }
 
   true

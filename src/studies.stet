@@ -15,7 +15,7 @@ pub fn add_routes(edit router: http.Router<User>) {
   router.with(access.patient, group => group.change("POST /studies", add_study))
   router.read("GET /studies", list_studies)
   router.read("GET /studies/:id", show_study)
-  router.read("GET /studies/:id/rates", list_rates)
+  router.with(rate_tables.for_pages, group => group.read("GET /studies/:id/rates", list_rates))
   router.with(access.patient, group => group.change("POST /studies/:id/sign-off", sign_off))
   router.read("GET /tables/:id/studies", list_sharers)
 }

@@ -22,3 +22,4 @@ run relinking.py COMMON_SETS=10 OTHER_STUDIES=30000 MAX_SECONDS=30
 run relinking.py COMMON_SETS=10 OTHER_STUDIES=110000
 run many_drafts.py SETS=100 DRAFTS=90000
 run many_drafts.py SETS=1 DRAFTS=1200000
+run crowded_reads.py CROWD=40000

@@ -83,15 +83,16 @@ data RatesPage is Json { revision: Int, items: List<RateTable>, next: Text? }
 
 // A table that's in several of the study's sets is listed once. The revision is read by the same
 // statement, so no edit can come between them. A snapshot would wait for a connection behind
-// writes.
+// writes. The ids go through arrays, since Postgres may plan a join as a walk through every set.
 fn load_tables(id: StudyId, wanted: db.PageRequest) -> Page<TableAtRevision> {
   used: sql.Rows<TableAtRevision> = """
     select id, name, copied_from, rates,
       (select study.revision from {access.studies()} where study.id = {id}) as revision
     from {access.rate_tables()}
-    where id in (select set_table.table_id
-                 from {access.study_sets()} join {access.set_tables()} using (set_id)
-                 where study_set.study_id = {id})
+    where id = any(array(
+      select distinct unnest(array(
+        select table_id from {access.set_tables()} where set_id = link.set_id))
+      from {access.study_sets()} link where link.study_id = {id}))
     """
   db.page<TableAtRevision>(used, "id", wanted)
 }

@@ -187,12 +187,70 @@ fn sign_off(reviewer: Reviewer, edit tx: Tx, id: StudyId, seen: SignOff) -> Stud
   row.required(tx.find<Study>(studies_with_sets(), id))
 }
 
+// ## The studies that share a table
+// Postgres would plan a join as a walk through every study's links, which is only quick if most of
+// them reach the table. So that's tried for a short way, and only for a table in many sets.
+
+const many_sets = 500
+const short_walk = 20_000  // Enough links for a full page of studies that have 100 sets each.
+
+data StudyKey is Row { id: StudyId }
+
 fn list_sharers(_: SignedIn<User>, id: TableId, paging: Paging) -> Page<Study> {
-  _ = error.found(db.one<TableId>("select id from {access.rate_tables()} where id = {id}"))
-  sharers = studies_with_sets().where("""
-    id in (select study_set.study_id
-           from {access.study_sets()} join {access.set_tables()} using (set_id)
-           where set_table.table_id = {id})
+  is_in_many_sets = error.found(db.one<Bool>("""
+    select exists (select from {access.set_tables()} where table_id = {id}
+                   order by set_id offset {many_sets})
+    from {access.rate_tables()} where id = {id}
+    """))
+
+  // Only the database library can read its cursor.
+  wanted = paging.page()
+  ahead = db.page<StudyKey>(access.studies(), "id", db.PageRequest { ..wanted, limit: 1 })
+  first = ahead.items.first()?.id else return Page<Study> { items: [], next: none }
+
+  count = wanted.limit + 1  // The extra one shows that there's another page.
+  if is_in_many_sets {
+    page = db.page<Study>(sharers_by_walk(id, first, count), "id", wanted)
+    if page.next is not none or not has_links_beyond_walk(first) { return page }
+  }
+
+  db.page<Study>(sharers_by_set(id, first, count), "id", wanted)
+}
+
+// The next `count` from `first` on, or as many of them as a short walk finds.
+fn sharers_by_walk(id: TableId, first: StudyId, count: Int) -> sql.Rows<Study> {
+  studies_with_sets().where("""
+    id = any(array(
+      select distinct link.study_id
+      from (select study_set.study_id, study_set.set_id from {access.study_sets()}
+            where study_set.study_id >= {first}
+            order by study_set.study_id limit {short_walk}) link
+      where (select true from {access.set_tables()}
+             where set_table.set_id = link.set_id and set_table.table_id = {id})
+      order by link.study_id limit {count}))
     """)
-  db.page<Study>(sharers, "id", paging.page())
+}
+
+// No study ever loses a link, so if this is false it was false for an earlier walk too.
+fn has_links_beyond_walk(first: StudyId) -> Bool {
+  db.one<StudyId>("""
+    select study_id from {access.study_sets()} where study_id >= {first}
+    order by study_id offset {short_walk} limit 1
+    """)
+    is not none
+}
+
+// The next `count` from `first` on, out of the next `count` of each set that holds the table. With
+// `set_id = …` in place of the range, Postgres could get their order from a walk.
+fn sharers_by_set(id: TableId, first: StudyId, count: Int) -> sql.Rows<Study> {
+  studies_with_sets().where("""
+    id = any(array(
+      select distinct unnest(array(
+        select study_set.study_id from {access.study_sets()}
+        where (study_set.set_id, study_set.study_id) >= (holder.set_id, {first})
+          and study_set.set_id <= holder.set_id
+        order by study_set.set_id, study_set.study_id limit {count}))
+      from {access.set_tables()} holder where holder.table_id = {id}
+      order by 1 limit {count}))
+    """)
 }

@@ -90,9 +90,8 @@ fn load_tables(id: StudyId, wanted: db.PageRequest) -> Page<TableAtRevision> {
       (select study.revision from {access.studies()} where study.id = {id}) as revision
     from {access.rate_tables()}
     where id = any(array(
-      select distinct unnest(array(
-        select table_id from {access.set_tables()} where set_id = link.set_id))
-      from {access.study_sets()} link where link.study_id = {id}))
+      select table_id from {access.set_tables()}
+      where set_id = any(array(select set_id from {access.study_sets()} where study_id = {id}))))
     """
   db.page<TableAtRevision>(used, "id", wanted)
 }

@@ -1,6 +1,6 @@
 #!/bin/sh
 # Runs some of the scripts in test/ on libraries that are too large for the gate, each in a new
-# database. It takes about a quarter of an hour.
+# database. It takes a quarter of an hour or more.
 set -eu
 top=$(cd "$(dirname "$0")/.." && pwd)
 scratch=$(mktemp -d)
@@ -23,3 +23,8 @@ run relinking.py COMMON_SETS=10 OTHER_STUDIES=110000
 run many_drafts.py SETS=100 DRAFTS=90000
 run many_drafts.py SETS=1 DRAFTS=1200000
 run crowded_reads.py CROWD=40000
+run long_reads.py READS=200
+run long_reads.py READS=200 RATES=widest
+
+# Under valgrind the server is several times slower, and has in effect one core.
+run long_reads.py READS=200 RATES=widest SLOWED_BY="valgrind -q --tool=none --fair-sched=yes"

@@ -9,7 +9,7 @@ from contextlib import contextmanager
 
 from served import add, call, fetch, flat_rates, running_server
 
-READS = int(os.environ.get("READS", 64))
+READS = int(os.environ.get("READS", 64))  # slow/large_cases.sh sets this, and RATES.
 
 
 def add_full_set(ann, rate):

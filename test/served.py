@@ -116,7 +116,8 @@ def running_server():
     """Yields the tokens of an analyst and a reviewer."""
     with open("server.log", "w") as log:
         settings = {**os.environ, "ADMIN_TOKEN": ADMIN}
-        server = subprocess.Popen([os.environ["PROGRAM"]], env=settings, stderr=log)
+        command = [*os.environ.get("SLOWED_BY", "").split(), os.environ["PROGRAM"]]
+        server = subprocess.Popen(command, env=settings, stderr=log)
     try:
         wait_until_up()
         yield add_account("analyst"), add_account("reviewer")

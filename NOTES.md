@@ -19,6 +19,8 @@ None.
 13. A request adds all of its years or none, and one that's refused changes nothing.
 14. The database itself refuses any change to a signed-off study, its sets, its tables or the links between them.
 15. A write never goes ahead while ignoring a query parameter.
+16. Whatever the library has accepted can be read back, a full page at a time, even on a slow machine. Long reads don't make other people's requests fail.
+17. Each page of a study's rates is exactly that of its `revision`.
 
 ## Other rules
 - Names needn't be unique, and a copy keeps its original's name. Ids may have gaps.
@@ -36,7 +38,7 @@ None.
 - There's no quota on records, since every account belongs to the insurer's own staff.
 - An admin is trusted. They see each token that they hand out, and so could act as anyone.
 - No route lists or renames accounts. A name can be corrected in the database, and the studies that its account signed then show the new one.
-- Each page of a study's rates is exactly that of its `revision`. A `next` gets 409 `stale_revision` once the study's revision has changed, and nothing else interrupts a reading.
+- A `next` for a study's rates gets 409 `stale_revision` once the study's revision has changed, and nothing else interrupts a reading.
 - An `after` for a study's rates gets 400 if it's from another study or another list, or names a revision that the study has never had.
 - The words of `stale_revision` say to read the rates again from the start. They don't give the new revision, which could be signed unread.
 - A repeat of an `Idempotency-Key` gets the first reply word for word, for a day, even if a name in it has since been corrected. A basis change's reply is kept whatever its size. The repeat of an edit whose reply passed 1 MiB, which takes some 30,000 copied sets, gets 409 `already_done`.

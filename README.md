@@ -161,6 +161,7 @@ This too trusts the change's own list of its copies, and looks at no other rows.
 - That a valid edit, basis change or request for more years passes its check, and leaves the rest of the library alone.
 - That a reply says what was done, or shows the table that gained the years, and that a refusal's words give the plan's reason.
 - That a basis change's body is read as it's meant, that no page or preview shows part of one, and that only a different preview makes a check stale.
+- That every `GET` route gives a full page of the largest records, to 32 readers at once and beside many other studies, and that others can read and write meanwhile.
 - That a page's rates are those of its revision, even during edits, that a reading misses no table, and that only a new revision interrupts it.
 - That a sign-off saves its signature, on just that study, and that a study's record shows its signer's current name and nothing else of the account.
 - Which role each route asks for, whose a token is, that a replaced one is refused, that replacing it doesn't wait for the library's writes, and that tokens stay out of the log, the database and others' replies.
@@ -171,6 +172,8 @@ This too trusts the change's own list of its copies, and looks at no other rows.
 src/model.tests judges generated histories of edits, added years and sign-offs by the spec's words. It also compares generated basis changes with their previews, and with their edits made one at a time in a random order.
 
 ## Speed
+
+The longest page, 100 tables of 1,000 rates, is up to 4 MB. It takes about 40 ms on a fast machine, 15 ms of which is the server's CPU time, and may use 10 s of that. No page reads through the rest of the library. But where a table is in very many sets, and few of the next studies use it, a page of its studies looks at each of those sets, which took 0.6 s for 200,000. A read still gets 504 after 30 s, as when more readers are waiting than the machine can serve in that time.
 
 An edit's time grows with the links that it moves, and not with the sets that don't hold its table. Moving 1,000 studies to 100 copied sets each took about 7 s, and 10,000 studies took 70 to 90 s. Relinking 10,000 sets took 2 s on a slower machine, even beside 110,000 other studies of 100 sets. Writes take turns, so others wait for such an edit, but reads don't. A write is rolled back if it passes five minutes, counting that wait, or is still running about ten seconds after the server is told to stop.
 

@@ -4,23 +4,18 @@
 None.
 
 ## Rules that must always hold
-1. A signed-off study always yields exactly the rates it had at signing.
-2. My change reaches every study that I chose and no other, and touches only the rates that I named. If it's refused, nothing changes.
-3. A record is copied only when it must change and some study outside the edit still uses it.
+1. A signed-off study always yields exactly the rates it had at signing. The database itself refuses any change to it, its sets, its tables or the links between them.
+2. My change reaches every study that I chose and no other, and touches only the rates that I named. An edit, a basis change or a request to add years happens whole, or changes nothing. Nobody can read or sign off a study that has only part of one.
+3. A record is copied only when it must change and some study outside the edit still uses it. A basis change leaves the same rates and sharing as making its edits one at a time, in any order, and copies no more records.
 4. Chosen studies that shared a table before the edit still share one afterward.
-5. If I read a study's rates from the first page to the last, and sign with the revision on any of those pages, then I sign off exactly the rates that I was shown, or I'm refused.
+5. Each page of a study's rates is exactly that of its `revision`. If I read from the first page to the last, and sign with the revision on any of those pages, then I sign off exactly the rates that I was shown, or I'm refused.
 6. Only analysts build and edit, and only reviewers sign off.
 7. Once a token is replaced, no write begins with it, even one that was already sent. The library's writes don't hold up replacing it.
 8. A signed-off study names the reviewer who signed it, and no one else.
-9. A basis change happens whole or not at all. Nobody can read or sign off a study that has only part of it.
-10. If I send a preview's check, I get exactly what that preview showed, or nothing changes.
-11. A basis change leaves the same rates and sharing as making its edits one at a time, in any order, and copies no more records.
-12. Adding years never alters or removes a rate that was already there.
-13. A request adds all of its years or none, and one that's refused changes nothing.
-14. The database itself refuses any change to a signed-off study, its sets, its tables or the links between them.
-15. A write never goes ahead while ignoring a query parameter.
-16. Whatever the library has accepted can be read back, a full page at a time, even on a slow machine. Long reads don't make other people's requests fail.
-17. Each page of a study's rates is exactly that of its `revision`.
+9. If I send a preview's check, I get exactly what that preview showed, or nothing changes.
+10. Adding years never alters or removes a rate that was already there.
+11. A write never goes ahead while ignoring a query parameter.
+12. Whatever the library has accepted can be read back, a full page at a time, even on a slow machine. Long reads don't make other people's requests fail.
 
 ## Other rules
 - Names needn't be unique, and a copy keeps its original's name. Ids may have gaps.

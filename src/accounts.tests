@@ -119,3 +119,25 @@ test "the first admin has no token but ADMIN_TOKEN, even if one is stored" {
       == "409 token_is_a_setting: change ADMIN_TOKEN to replace this token"
   })
 }
+
+test "a token that's asked for twice with one idempotency key is replaced twice" {
+  with_server(() => {
+    _ = helpers.add_account("ann", :analyst)
+    retrying = admin().with_header("idempotency-key", "one token")
+    replies = List.filled_by(2, _ => retrying.post("/accounts/2/token", ""))
+    expect replies.map(reply => reply.status()) == [201, 201]
+
+    tokens = replies.map(reply => reply.text_at("token"))
+    expect tokens[0] != tokens[1]
+    expect tokens.map(token => helpers.with_token("ann", token).get("/tables").status())
+      == [401, 200]
+  })
+}
+
+test "an unknown role is named, and an unknown account gets no token" {
+  with_server(() => {
+    boss = admin().post("/accounts", `{"name":"eve","role":"boss"}`)
+    expect boss.status() == 400 and boss.text_at("field") == "role"
+    expect admin().post("/accounts/999999/token", "").status() == 404
+  })
+}

@@ -26,3 +26,12 @@ test "a set with an unknown table, or with none, isn't saved" {
     expect ann.get("/sets").int_at("items.size") == 0
   })
 }
+
+test "a table that's listed twice in a new set is named" {
+  with_server(() => {
+    ann = add_account("ann", :analyst)
+    _ = add_table(ann)
+    twice = ann.post("/sets", `{"name":"base","tables":[1,1]}`)
+    expect twice.status() == 400 and twice.text_at("field") == "tables[1]"
+  })
+}

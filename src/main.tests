@@ -137,6 +137,35 @@ test "only analysts build and edit, only reviewers sign off, and strangers read 
   })
 }
 
+test "a body may have 2,000,000 bytes, and no more" {
+  with_server(() => {
+    (ann, _) = add_separate_studies(1)
+    body = `{"name":"lapse","rates":[{"year":1,"rate":0.1}]}`
+    expect ann.post("/tables", body.pad_end(2_000_000)).status() == 201
+    expect ann.post("/tables", body.pad_end(2_000_001)).status() == 413
+  })
+}
+
+test "every list refuses a limit that's out of range, and an after that makes no sense" {
+  with_server(() => {
+    (ann, _) = add_separate_studies(1)
+    for path in ["/tables", "/sets", "/studies", "/studies/1/rates", "/tables/1/studies"] {
+      for query in ["limit=0", "limit=101", "after=x"] {
+        expect ann.get("{path}?{query}").status() == 400
+      }
+    }
+  })
+}
+
+test "no record can be deleted, replaced or patched" {
+  with_server(() => {
+    (ann, _) = add_separate_studies(1)
+    expect ann.delete("/tables/1").status() == 405
+    expect ann.put("/studies/1", `{"name":"term","sets":[1]}`).status() == 405
+    expect ann.patch("/sets/1", `{"name":"other"}`).status() == 405
+  })
+}
+
 test "a slow edit is made, though others keep building and signing studies" {
   with_server(() => {
     (ann, rex) = (add_account("ann", :analyst), add_account("rex", :reviewer))
@@ -370,6 +399,17 @@ test "a good POST is refused with any query parameter, which is named, and chang
     expect helpers.whole_library(ann) == before
     expect test_db.rows("select id from account").size == 3
     for (client, path, body) in posts { expect client.post("{path}?", body).status() is 200 | 201 }
+  })
+}
+
+test "a query parameter is refused ahead of a wrong role, but not of an unknown path" {
+  with_server(() => {
+    (_, rex) = add_separate_studies(1)
+    body = `{"name":"lapse","rates":[{"year":1,"rate":0.1}]}`
+    expect rex.post("/tables", body).status() == 403
+    refused = rex.post("/tables?x=1", body)
+    expect refused.status() == 400 and refused.text_at("field") == "x"
+    expect rex.post("/nope?x=1", body).status() == 404
   })
 }
 

@@ -42,3 +42,13 @@ test "tables are listed a page at a time" {
     expect ann.get("/tables?after={first.text_at("next")}").text_at("items.0.name") == "mortality"
   })
 }
+
+test "a name may have 200 characters, however many bytes those take" {
+  with_server(() => {
+    ann = add_account("ann", :analyst)
+    body = `{"name":"NAME","rates":[{"year":1,"rate":0.1}]}`
+    expect ann.post("/tables", body.replace("NAME", "é".repeat(200))).status() == 201
+    too_long = ann.post("/tables", body.replace("NAME", "é".repeat(201)))
+    expect too_long.status() == 400 and too_long.text_at("field") == "name"
+  })
+}

@@ -38,6 +38,33 @@ test "a study with an unknown set, or with none, isn't saved" {
   })
 }
 
+test "a set that's listed twice in a new study is named" {
+  with_server(() => {
+    ann = add_account("ann", :analyst)
+    _ = add_set(ann, [add_table(ann)])
+    twice = ann.post("/studies", `{"name":"term","sets":[1,1]}`)
+    expect twice.status() == 400 and twice.text_at("field") == "sets[1]"
+  })
+}
+
+test "a new study or a sign-off that's sent again with its key gets its first reply" {
+  with_server(() => {
+    (ann, rex) = (add_account("ann", :analyst), add_account("rex", :reviewer))
+    _ = helpers.add_study(ann, [add_set(ann, [add_table(ann)])])
+
+    adding = ann.with_header("idempotency-key", "one study")
+    added = List.filled_by(2, _ => adding.post("/studies", `{"name":"term","sets":[1]}`))
+    expect added.map(reply => reply.status()) == [201, 201] and added[0].body == added[1].body
+    study = added[0].int_at("id")
+    expect ids_at(ann, "/tables/1/studies") == [1, study]
+
+    signed =
+      List.filled_by(2, _ => sign(rex.with_header("idempotency-key", "one signature"), study))
+    expect signed.map(reply => reply.status()) == [200, 200] and signed[0].body == signed[1].body
+    expect helpers.refusal_in(sign(rex, study)).starts_with("409 signed_off")
+  })
+}
+
 test "a sign-off leaves the other studies as drafts, and a new study can carry on from its sets" {
   with_server(() => {
     (ann, rex) = (add_account("ann", :analyst), add_account("rex", :reviewer))

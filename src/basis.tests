@@ -1,6 +1,7 @@
 import ./access { SetId }
-import ./excerpts { Links, Study, Table }
+import ./excerpts { Study, Table }
 import ./rates { Rate, YearRate }
+import ./set_links { Links }
 
 fn in_year_1(rate: Rate) -> Rates { [YearRate { year: 1, rate }] }
 

@@ -13,10 +13,11 @@ import ./basis { Change, Refusal, Request }
 import ./basis_planner { Plan }
 import ./basis_reports { Copies, Report, report }
 import ./basis_stored { Asked, Saved }
-import ./edits { Chosen }
 import ./excerpts { Excerpt, Reading }
+import ./inputs { Chosen }
 import ./large_replies
 import ./rates { Rate, Rates }
+import ./saving
 
 // A change has to fit wherever its preview did. It also reads its rows back and keeps its reply,
 // which takes two or three times the memory and CPU time. Only one runs at a time.
@@ -190,13 +191,13 @@ fn save(analyst: Analyst, edit tx: Tx, before: Excerpt, plan: Plan) -> Copies {
   for id, planned in plan.tables {
     match planned.outcome {
       :unchanged => {}
-      :edited_in_place => edits.overwrite_table(analyst, edit tx, id, planned.rates)
-      :copied => tables[id] = edits.copy_table(analyst, edit tx, id, planned.rates)
+      :edited_in_place => saving.overwrite_table(analyst, edit tx, id, planned.rates)
+      :copied => tables[id] = saving.copy_table(analyst, edit tx, id, planned.rates)
     }
   }
 
   contested = Set.of(plan.sets_to_be(:copied, before))
-  sets = edits.move_to_empty_copies(analyst, edit tx, contested, plan.chosen)
+  sets = saving.move_to_empty_copies(analyst, edit tx, contested, plan.chosen)
 
   (originals, copies) = (tables.keys(), tables.values())
   tx.execute("""
@@ -211,6 +212,6 @@ fn save(analyst: Analyst, edit tx: Tx, before: Excerpt, plan: Plan) -> Copies {
     set table_id = ({copies}::bigint[])[array_position({originals}::bigint[], table_id)]
     where table_id = any({originals}) and set_id = any({plan.sets_to_be(:relinked, before)})
     """)
-  edits.raise_revisions(analyst, edit tx, plan.revised)
+  saving.raise_revisions(analyst, edit tx, plan.revised)
   Copies { tables, sets: Map.of(sets, set => (set.copied_from, set.id)) }
 }

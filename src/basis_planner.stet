@@ -1,10 +1,10 @@
 // Decides what a basis change edits in place and what it copies, as planner.stet does for one
 // table. It's proved at the end that the two agree.
 import ./access { SetId, StudyId, TableId }
-import ./edits { Outcome }
-import ./excerpts { Excerpt, Links }
-import ./planner { Edit, SharedTable }
+import ./excerpts { Excerpt }
+import ./planner { Edit, Outcome, SharedTable }
 import ./rates { Rates }
+import ./set_links { Links }
 
 pub data Plan {
   chosen: Set<StudyId>,

@@ -4,8 +4,8 @@ import json { Json }
 import sha256
 import ./access { SetId, StudyId, TableId }
 import ./basis_planner { Plan }
-import ./edits { Outcome }
 import ./excerpts { Excerpt }
+import ./planner { Outcome }
 import ./rates { Rate, Rates, Year }
 
 // From each record that was copied to its copy. A preview has none, and so shows nulls.

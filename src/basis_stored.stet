@@ -4,8 +4,9 @@
 import ./access { SetId, StudyId, TableId }
 import ./basis_planner { Plan, has_outsider, is_changed }
 import ./basis_reports { Copies }
-import ./excerpts { Excerpt, Links, Study, Table }
+import ./excerpts { Excerpt, Study, Table }
 import ./rates { Rates }
+import ./set_links { Links }
 
 pub data Saved { copies: Copies, after: Excerpt }
 

@@ -6,13 +6,14 @@ import json { Json }
 import sql { Row }
 import server/db { Db, Tx }
 import server/http
-import server/row
 import server/verbs { Verbs }
 import ./access { Analyst, SetId, StudyId, TableId, User }
-import ./excerpts
-import ./planner { Audience, Change, Edit, Refusal, SharedTable, Split, Use }
+import ./inputs { Chosen }
+import ./planner { Audience, Change, Edit, Outcome, Refusal, SharedTable, Split, Use }
 import ./rate_tables { RateTable }
 import ./rates { Rates }
+import ./saving { SetCopy }
+import ./set_links
 import ./stored { Holder, Saved, Stored }
 
 pub fn add_routes(edit router: http.Router<User>) {
@@ -20,12 +21,7 @@ pub fn add_routes(edit router: http.Router<User>) {
   router.with(heavy, group => group.change("POST /tables/:id/edits", edit_table))
 }
 
-pub type Chosen = Set<StudyId> where not it.is_empty(), "must name a study"
 data NewEdit is Json { studies: Chosen, rates: Rates }
-
-pub type Outcome = unchanged | edited_in_place | copied
-pub data SetCopy { id: SetId, copied_from: SetId }
-pub SetCopy is Row
 
 pub data Edited is Json {
   outcome: Outcome,
@@ -118,7 +114,7 @@ pub fn make_edit(
     :split(split) => save_split(analyst, edit tx, id, split)
   }
 
-  raise_revisions(analyst, edit tx, wanted.chosen)
+  saving.raise_revisions(analyst, edit tx, wanted.chosen)
 
   saved = read_back(edit tx, id, touched, edited)
   if not stored.is_as_planned(before, plan, saved) {
@@ -137,7 +133,7 @@ data StudyState is Row { id: StudyId, revision: Int, is_signed: Bool }
 fn load(edit tx: Tx, id: TableId) -> SharedTable {
   found = error.found(tx.find<RateTable>(access.rate_tables(), id))
   sets = tx.all<SetUsers>("""
-    select id as set, studies from {excerpts.linked_sets()} linked
+    select id as set, studies from {set_links.linked_sets()} linked
     where id in (select set_id from {access.set_tables()} where table_id = {id})
     order by id
     """)
@@ -199,13 +195,14 @@ fn explain(refusal: Refusal) -> error.Error {
 }
 
 fn save_in_place(analyst: Analyst, edit tx: Tx, id: TableId, new_rates: Rates) -> Edited {
-  overwrite_table(analyst, edit tx, id, new_rates)
+  saving.overwrite_table(analyst, edit tx, id, new_rates)
   Edited { outcome: :edited_in_place, table: id }
 }
 
 fn save_split(analyst: Analyst, edit tx: Tx, original: TableId, split: Split) -> Edited {
-  table_copy = copy_table(analyst, edit tx, original, split.rates)
-  copied_sets = move_to_empty_copies(analyst, edit tx, split.copied_sets, split.moved_studies)
+  table_copy = saving.copy_table(analyst, edit tx, original, split.rates)
+  copied_sets =
+    saving.move_to_empty_copies(analyst, edit tx, split.copied_sets, split.moved_studies)
   new_sets = copied_sets.map(set => set.id)
   tx.execute("""
     insert into {analyst.set_tables()} (set_id, table_id)
@@ -221,47 +218,4 @@ fn save_split(analyst: Analyst, edit tx: Tx, original: TableId, split: Split) ->
     where table_id = {original} and set_id = any({changing})
     """)
   Edited { outcome: :copied, table: table_copy, copied_sets, relinked_sets }
-}
-
-// ## Writes that a basis change makes too
-
-pub fn overwrite_table(analyst: Analyst, edit tx: Tx, id: TableId, new_rates: Rates) {
-  tx.must_change(
-    "update {analyst.rate_tables()} set rates = {json.AsText<Rates>(new_rates)} where id = {id}"
-  )
-}
-
-pub fn copy_table(analyst: Analyst, edit tx: Tx, original: TableId, new_rates: Rates) -> TableId {
-  row.required(tx.execute_one<TableId>("""
-    insert into {analyst.rate_tables()} (name, copied_from, rates)
-    select name, id, {json.AsText<Rates>(new_rates)}::jsonb from {access.rate_tables()}
-    where id = {original}
-    returning id
-    """))
-}
-
-// Makes one copy of each set, and moves `studies` to the copies. The caller gives them their
-// tables.
-pub fn move_to_empty_copies(
-  analyst: Analyst,
-  edit tx: Tx,
-  originals: Set<SetId>,
-  studies: Set<StudyId>,
-) -> List<SetCopy> {
-  copies = tx.execute_all<SetCopy>("""
-    insert into {analyst.sets()} (name, copied_from)
-    select name, id from {access.sets()} where id = any({originals}) order by id
-    returning id, copied_from
-    """)
-  (ids, sources) = (copies.map(set => set.id), copies.map(set => set.copied_from))
-  tx.execute("""
-    update {analyst.study_sets()}
-    set set_id = ({ids}::bigint[])[array_position({sources}::bigint[], set_id)]
-    where set_id = any({originals}) and study_id = any({studies})
-    """)
-  copies
-}
-
-pub fn raise_revisions(analyst: Analyst, edit tx: Tx, studies: Set<StudyId>) {
-  tx.execute("update {analyst.studies()} set revision = revision + 1 where id = any({studies})")
 }

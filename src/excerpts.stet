@@ -2,8 +2,9 @@
 // once, since a list of every way from a study to each of 200 tables wouldn't fit in memory.
 import json { Json }
 import sql
-import ./access { SetId, StudyId, TableId }
+import ./access { StudyId, TableId }
 import ./rates { Rates }
+import ./set_links { Links }
 
 pub data Excerpt {
   tables: Map<TableId, Table>,
@@ -14,10 +15,6 @@ pub data Excerpt {
 pub Excerpt is Json
 
 pub data Table { name: Text, rates: Rates }
-
-// A set, with all of its tables and all of its studies, in order of id.
-pub data Links { id: SetId, tables: List<TableId>, studies: List<StudyId> }
-pub Links is sql.Row
 
 pub data Study { revision: Int, is_signed: Bool }
 
@@ -69,20 +66,6 @@ pub fn Excerpt.tables_of_any(self, studies: Set<StudyId>) -> Set<TableId> {
 pub data Reading { excerpt: Excerpt, families: Map<TableId, Set<TableId>> }
 pub Reading is Json
 
-// Postgres may take a set to be as widely shared as the others, and so read the whole library's
-// links to find its studies. The `between` adds nothing, but has it expect few enough to look up.
-pub fn linked_sets() -> sql.Rows<Links> {
-  """
-    select id,
-      array(select table_id from {access.set_tables()}
-            where set_id = own.id order by table_id) as tables,
-      array(select study_id from {access.study_sets()}
-            where set_id = own.id and set_id between own.id and own.id
-            order by study_id) as studies
-    from {access.sets()} own
-    """
-}
-
 // Finds the `named` tables, and up to `max_copies` of the copies of `roots` that a chosen study
 // uses. This is one statement, so that a preview sees one moment. A snapshot would wait for a
 // connection behind the writes.
@@ -109,7 +92,7 @@ pub fn query(
       union
       (select id from family intersect select id from used order by id limit {max_copies})
     ), links as (
-      select id, tables, studies from {linked_sets()} linked
+      select id, tables, studies from {set_links.linked_sets()} linked
       where id in (select set_id from {access.set_tables()} join wanted on wanted.id = table_id)
     )
     select json_build_object(

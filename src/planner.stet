@@ -40,6 +40,9 @@ pub type Refusal =
   | table_not_used(StudyId)
   | no_drafts
 
+// What happens to one table, in an edit or a basis change.
+pub type Outcome = unchanged | edited_in_place | copied
+
 pub type Plan = unchanged | in_place(Rates) | split(Split)
 
 // The table keeps its rates, and one copy of it gets the new ones.

@@ -196,22 +196,14 @@ fn save(analyst: Analyst, edit tx: Tx, before: Excerpt, plan: Plan) -> Copies {
     }
   }
 
-  contested = Set.of(plan.sets_to_be(:copied, before))
-  sets = saving.move_to_empty_copies(analyst, edit tx, contested, plan.chosen)
-
-  (originals, copies) = (tables.keys(), tables.values())
-  tx.execute("""
-    insert into {analyst.set_tables()} (set_id, table_id)
-    select assumption_set.id,
-      coalesce(({copies}::bigint[])[array_position({originals}::bigint[], table_id)], table_id)
-    from {access.sets()} join {access.set_tables()} on set_table.set_id = assumption_set.copied_from
-    where assumption_set.id = any({sets.map(set => set.id)})
-    """)
-  tx.execute("""
-    update {analyst.set_tables()}
-    set table_id = ({copies}::bigint[])[array_position({originals}::bigint[], table_id)]
-    where table_id = any({originals}) and set_id = any({plan.sets_to_be(:relinked, before)})
-    """)
+  sets = saving.link_to_copies(
+    analyst,
+    edit tx,
+    chosen: plan.chosen,
+    table_copies: tables,
+    copied_sets: Set.of(plan.sets_to_be(:copied, before)),
+    relinked_sets: plan.sets_to_be(:relinked, before),
+  )
   saving.raise_revisions(analyst, edit tx, plan.revised)
   Copies { tables, sets: Map.of(sets, set => (set.copied_from, set.id)) }
 }

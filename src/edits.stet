@@ -1,6 +1,6 @@
 // The route that changes a table's rates for chosen studies. It finds who uses the table, has
-// planner.stet decide what to copy, carries that out, and has stored.stet check the rows that were
-// saved, all in one transaction. added_years.stet takes the same steps.
+// planner.stet decide what to copy, saving.stet write that, and stored.stet check the rows that
+// were saved, all in one transaction. added_years.stet takes the same steps.
 import error
 import json { Json }
 import sql { Row }
@@ -201,21 +201,14 @@ fn save_in_place(analyst: Analyst, edit tx: Tx, id: TableId, new_rates: Rates) -
 
 fn save_split(analyst: Analyst, edit tx: Tx, original: TableId, split: Split) -> Edited {
   table_copy = saving.copy_table(analyst, edit tx, original, split.rates)
-  copied_sets =
-    saving.move_to_empty_copies(analyst, edit tx, split.copied_sets, split.moved_studies)
-  new_sets = copied_sets.map(set => set.id)
-  tx.execute("""
-    insert into {analyst.set_tables()} (set_id, table_id)
-    select assumption_set.id, set_table.table_id
-    from {access.sets()} join {access.set_tables()} on set_table.set_id = assumption_set.copied_from
-    where assumption_set.id = any({new_sets})
-    """)
-
   relinked_sets = split.relinked_sets.keys()
-  changing = relinked_sets + new_sets
-  tx.execute("""
-    update {analyst.set_tables()} set table_id = {table_copy}
-    where table_id = {original} and set_id = any({changing})
-    """)
+  copied_sets = saving.link_to_copies(
+    analyst,
+    edit tx,
+    chosen: split.moved_studies,
+    table_copies: Map.of_pairs([(original, table_copy)]),
+    copied_sets: split.copied_sets,
+    relinked_sets: relinked_sets,
+  )
   Edited { outcome: :copied, table: table_copy, copied_sets, relinked_sets }
 }

@@ -24,9 +24,36 @@ pub fn copy_table(analyst: Analyst, edit tx: Tx, original: TableId, new_rates: R
     """))
 }
 
-// Makes one copy of each set, and moves `studies` to the copies. The caller gives them their
-// tables.
-pub fn move_to_empty_copies(
+// Has the `chosen` studies use each table's copy, in place of its original. A relinked set makes
+// that swap itself. A copied set stays as it is, and its chosen studies move to one copy that has
+// the swap. Returns those copies, in order of id.
+pub fn link_to_copies(
+  analyst: Analyst,
+  edit tx: Tx,
+  chosen: Set<StudyId>,
+  table_copies: Map<TableId, TableId>,
+  copied_sets: Set<SetId>,
+  relinked_sets: [SetId],
+) -> List<SetCopy> {
+  set_copies = move_to_empty_copies(analyst, edit tx, copied_sets, chosen)
+  (originals, copies) = (table_copies.keys(), table_copies.values())
+  tx.execute("""
+    insert into {analyst.set_tables()} (set_id, table_id)
+    select assumption_set.id,
+      coalesce(({copies}::bigint[])[array_position({originals}::bigint[], table_id)], table_id)
+    from {access.sets()} join {access.set_tables()} on set_table.set_id = assumption_set.copied_from
+    where assumption_set.id = any({set_copies.map(set => set.id)})
+    """)
+  tx.execute("""
+    update {analyst.set_tables()}
+    set table_id = ({copies}::bigint[])[array_position({originals}::bigint[], table_id)]
+    where table_id = any({originals}) and set_id = any({relinked_sets})
+    """)
+  set_copies
+}
+
+// Makes one copy of each set, with no tables yet, and moves `studies` to the copies.
+fn move_to_empty_copies(
   analyst: Analyst,
   edit tx: Tx,
   originals: Set<SetId>,

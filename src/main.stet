@@ -15,6 +15,7 @@ import ./database
 import ./rate_tables
 import ./assumption_sets
 import ./studies
+import ./sharers
 import ./edits
 import ./added_years
 import ./basis_changes
@@ -43,6 +44,7 @@ fn add_routes(edit router: http.Router<User>, for_tokens: db.Database) {
   rate_tables.add_routes(edit router)
   assumption_sets.add_routes(edit router)
   studies.add_routes(edit router)
+  sharers.add_routes(edit router)
   edits.add_routes(edit router)
   added_years.add_routes(edit router)
   basis_changes.add_routes(edit router)

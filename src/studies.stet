@@ -1,5 +1,4 @@
-// The routes that build studies from sets, show their rates, sign them off, and say which of them
-// share a table.
+// The routes that build studies from sets, show their rates and sign them off.
 import error
 import json { Json }
 import sql { Row }
@@ -7,7 +6,7 @@ import server/db { Db, Page, Tx }
 import server/http { Created, SignedIn }
 import server/row
 import server/verbs { Verbs }
-import ./access { Analyst, Reviewer, SetId, StudyId, TableId, User }
+import ./access { Analyst, Reviewer, SetId, StudyId, User }
 import ./inputs { Name, Paging }
 import ./rate_tables { RateTable }
 
@@ -17,10 +16,9 @@ pub fn add_routes(edit router: http.Router<User>) {
   router.read("GET /studies/:id", show_study)
   router.with(rate_tables.for_pages, group => group.read("GET /studies/:id/rates", list_rates))
   router.with(access.patient, group => group.change("POST /studies/:id/sign-off", sign_off))
-  router.read("GET /tables/:id/studies", list_sharers)
 }
 
-data Study is Row {
+pub data Study {
   id: StudyId,
   name: Text,
   sets: List<SetId>,
@@ -30,9 +28,10 @@ data Study is Row {
   signed_at: Moment?,
 }
 
-Study is Json { writes_null = true }
+pub Study is Json { writes_null = true }
+pub Study is Row
 
-fn studies_with_sets() -> sql.Rows<Study> {
+pub fn studies_with_sets() -> sql.Rows<Study> {
   """
     select id, name, revision, signed_by, signed_at,
       (select signer.name from {access.account_names()} signer
@@ -184,72 +183,4 @@ fn sign_off(reviewer: Reviewer, edit tx: Tx, id: StudyId, seen: SignOff) -> Stud
     where id = {id}
     """)
   row.required(tx.find<Study>(studies_with_sets(), id))
-}
-
-// ## The studies that share a table
-// Postgres would plan a join as a walk through every study's links, which is only quick if most of
-// them reach the table. So that's tried for a short way, and only for a table in many sets.
-
-const many_sets = 500
-const short_walk = 20_000  // Enough links for a full page of studies that have 100 sets each.
-
-data StudyKey is Row { id: StudyId }
-
-fn list_sharers(_: SignedIn<User>, id: TableId, paging: Paging) -> Page<Study> {
-  is_in_many_sets = error.found(db.one<Bool>("""
-    select exists (select from {access.set_tables()} where table_id = {id}
-                   order by set_id offset {many_sets})
-    from {access.rate_tables()} where id = {id}
-    """))
-
-  // Only the database library can read its cursor.
-  wanted = paging.page()
-  ahead = db.page<StudyKey>(access.studies(), "id", db.PageRequest { ..wanted, limit: 1 })
-  first = ahead.items.first()?.id else return Page<Study> { items: [], next: none }
-
-  count = wanted.limit + 1  // The extra one shows that there's another page.
-  if is_in_many_sets {
-    page = db.page<Study>(sharers_by_walk(id, first, count), "id", wanted)
-    if page.next is not none or not has_links_beyond_walk(first) { return page }
-  }
-
-  db.page<Study>(sharers_by_set(id, first, count), "id", wanted)
-}
-
-// The next `count` from `first` on, or as many of them as a short walk finds.
-fn sharers_by_walk(id: TableId, first: StudyId, count: Int) -> sql.Rows<Study> {
-  studies_with_sets().where("""
-    id = any(array(
-      select distinct link.study_id
-      from (select study_set.study_id, study_set.set_id from {access.study_sets()}
-            where study_set.study_id >= {first}
-            order by study_set.study_id limit {short_walk}) link
-      where (select true from {access.set_tables()}
-             where set_table.set_id = link.set_id and set_table.table_id = {id})
-      order by link.study_id limit {count}))
-    """)
-}
-
-// No study ever loses a link, so if this is false it was false for an earlier walk too.
-fn has_links_beyond_walk(first: StudyId) -> Bool {
-  db.one<StudyId>("""
-    select study_id from {access.study_sets()} where study_id >= {first}
-    order by study_id offset {short_walk} limit 1
-    """)
-    is not none
-}
-
-// The next `count` from `first` on, out of the next `count` of each set that holds the table. With
-// `set_id = …` in place of the range, Postgres could get their order from a walk.
-fn sharers_by_set(id: TableId, first: StudyId, count: Int) -> sql.Rows<Study> {
-  studies_with_sets().where("""
-    id = any(array(
-      select distinct unnest(array(
-        select study_set.study_id from {access.study_sets()}
-        where (study_set.set_id, study_set.study_id) >= (holder.set_id, {first})
-          and study_set.set_id <= holder.set_id
-        order by study_set.set_id, study_set.study_id limit {count}))
-      from {access.set_tables()} holder where holder.table_id = {id}
-      order by 1 limit {count}))
-    """)
 }

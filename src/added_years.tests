@@ -1,8 +1,8 @@
 import tasks
 import server/scenarios { TestClient }
 import ./helpers {
-  add_account, add_set, add_study, add_table, add_year, basis_for, ids_at, rates_of, refusal_in,
-  set_rate, set_rates, sign, times, whole_library, with_server,
+  add_set, add_study, add_table, add_year, basis_for, flat, ids_at, rates_of, refusal_in, revisions,
+  set_rate, set_rates, sign, times, whole_library, with_library, with_staff,
 }
 import ./rates { Year, YearRate }
 
@@ -17,34 +17,25 @@ const b = 2
 const c = 3
 
 // Base holds both tables, and Market just Interest. The drafts A and B use Base, and C uses Market.
-fn with_three_drafts(scene: fn(TestClient, TestClient)) {
-  with_server(() => {
-    (ann, rex) = (add_account("ann", :analyst), add_account("rex", :reviewer))
-    tables = [
-      `{"name":"Lapse","rates":[{"year":1,"rate":0.08},{"year":3,"rate":0.05}]}`,
-      `{"name":"Interest","rates":[{"year":1,"rate":0.03}]}`,
-    ]
-    _ = add_set(ann, tables.map(body => ann.post("/tables", body).int_at("id")), "Base")
-    _ = add_set(ann, [interest], "Market")
-    for (name, set) in [("A", base), ("B", base), ("C", market)] { _ = add_study(ann, [set], name) }
-    scene(ann, rex)
-  })
-}
-
-fn revisions(client: TestClient) -> List<Int> {
-  ids_at(client, "/studies").map(study => client.get("/studies/{study}").int_at("revision"))
+fn with_base_and_market(scene: fn(TestClient, TestClient)) {
+  tables = [
+    `{"name":"Lapse","rates":[{"year":1,"rate":0.08},{"year":3,"rate":0.05}]}`,
+    `{"name":"Interest","rates":[{"year":1,"rate":0.03}]}`,
+  ]
+  with_library(
+    tables,
+    sets: [("Base", [lapse, interest]), ("Market", [interest])],
+    drafts: [("A", base), ("B", base), ("C", market)],
+    scene,
+  )
 }
 
 fn years_in(rate_table: Str) -> List<Year> {
   json.decode<RateTable>(rate_table).rates.value.map(entry => entry.year)
 }
 
-fn flat(first: Year, last: Year) -> List<YearRate> {
-  List.filled_by(last - first + 1, at => YearRate { year: first + at, rate: 0.04 })
-}
-
 test "years are added before, between and after a table's own, and its studies go on sharing it" {
-  with_three_drafts((ann, _) => {
+  with_base_and_market((ann, _) => {
     body = `{"rates":[{"year":5,"rate":0.04},{"year":0,"rate":0.1},{"year":2,"rate":0.06}]}`
     reply = ann.post("/tables/{lapse}/years", body)
     expect reply.status() == 200 and reply.body == ann.get("/tables/{lapse}").body
@@ -60,7 +51,7 @@ test "years are added before, between and after a table's own, and its studies g
 }
 
 test "a revision rises once however many sets hold the table, and none does for an unused table" {
-  with_three_drafts((ann, _) => {
+  with_base_and_market((ann, _) => {
     d = add_study(ann, [base, market], "D")
     expect add_year(ann, interest, 2, 0.035).status() == 200
     for study in [a, b, d] {
@@ -78,7 +69,7 @@ test "a revision rises once however many sets hold the table, and none does for 
 }
 
 test "a table and its copy each gain years without the other" {
-  with_three_drafts((ann, _) => {
+  with_base_and_market((ann, _) => {
     own = set_rate(ann, lapse, [a], 0.09).int_at("table")
     expect add_year(ann, lapse, 4, 0.04).status() == 200
     expect rates_of(ann, a) == "Interest 0.03, Lapse 0.09 0.05"
@@ -92,7 +83,7 @@ test "a table and its copy each gain years without the other" {
 }
 
 test "a request that's refused adds none of its years" {
-  with_three_drafts((ann, rex) => {
+  with_base_and_market((ann, rex) => {
     (path, before) = ("/tables/{lapse}/years", whole_library(ann))
     expect refusal_in(ann.post(path, `{"rates":[{"year":4,"rate":0.04},{"year":3,"rate":0.05}]}`))
       == "422 year_exists: the table already has year 3"
@@ -108,7 +99,7 @@ test "a request that's refused adds none of its years" {
       expect ann.post(path, body).status() == 400
     }
 
-    expect helpers.add_years(ann, lapse, flat(4, 1004)).status() == 400
+    expect helpers.add_years(ann, lapse, flat(4, 1004, 0.04)).status() == 400
     expect add_year(ann, 99, 4, 0.04).status() == 404
     for client in [rex, helpers.admin()] { expect add_year(client, lapse, 4, 0.04).status() == 403 }
     expect whole_library(ann) == before
@@ -116,10 +107,10 @@ test "a request that's refused adds none of its years" {
 }
 
 test "a table can be filled to 1,000 rates, and no further" {
-  with_three_drafts((ann, _) => {
+  with_base_and_market((ann, _) => {
     too_many = "422 too_many_rates: the table would have over 1000 rates"
-    expect refusal_in(helpers.add_years(ann, lapse, flat(4, 1002))) == too_many
-    filled = helpers.add_years(ann, lapse, flat(4, 1001))
+    expect refusal_in(helpers.add_years(ann, lapse, flat(4, 1002, 0.04))) == too_many
+    filled = helpers.add_years(ann, lapse, flat(4, 1001, 0.04))
     expect filled.status() == 200 and filled.int_at("rates.size") == 1000
     expect refusal_in(add_year(ann, lapse, 2, 0.06)) == too_many
     expect revisions(ann) == [2, 2, 1]
@@ -127,7 +118,7 @@ test "a table can be filled to 1,000 rates, and no further" {
 }
 
 test "a retry gets its first reply, and two years that are sent at once are both kept" {
-  with_three_drafts((ann, _) => {
+  with_base_and_market((ann, _) => {
     retrying = ann.with_header("idempotency-key", "year 4")
     first = add_year(retrying, lapse, 4, 0.04)
     again = add_year(retrying, lapse, 4, 0.04)
@@ -146,7 +137,7 @@ test "a retry gets its first reply, and two years that are sent at once are both
 }
 
 test "previews, basis changes and edits treat an added year like any other" {
-  with_three_drafts((ann, _) => {
+  with_base_and_market((ann, _) => {
     checked = [times(lapse, 1.1), times(lapse, 1.1, [1])].map(change => {
       sent = basis_for([a, b], [change])
       sent.checked_by(sent.preview(ann))
@@ -167,7 +158,7 @@ test "previews, basis changes and edits treat an added year like any other" {
 // ## Signed-off studies
 
 test "a signed-off study keeps its rates, while the drafts share one copy that has the years" {
-  with_three_drafts((ann, rex) => {
+  with_base_and_market((ann, rex) => {
     spare = add_set(ann, [interest], "Spare")
     expect sign(rex, b).status() == 200
     at_signing = rex.get("/studies/{b}/rates")
@@ -192,7 +183,7 @@ test "a signed-off study keeps its rates, while the drafts share one copy that h
 }
 
 test "a table that only signed-off studies use gains no years, until a draft uses it too" {
-  with_three_drafts((ann, rex) => {
+  with_base_and_market((ann, rex) => {
     for study in [a, b] { expect sign(rex, study).status() == 200 }
     before = whole_library(ann)
     expect refusal_in(add_year(ann, lapse, 4, 0.04))
@@ -210,8 +201,7 @@ test "a table that only signed-off studies use gains no years, until a draft use
 // ## Callers who act at once, and faults
 
 test "a study that's built from a signed-off study's sets lacks the years that the drafts gained" {
-  with_server(() => {
-    (ann, rex) = (add_account("ann", :analyst), add_account("rex", :reviewer))
+  with_staff((ann, rex) => {
     original = add_table(ann, "Interest")
     first_set = add_set(ann, [original])
     (signed, draft) = (add_study(ann, [first_set]), add_study(ann, [first_set]))
@@ -233,7 +223,7 @@ test "a study that's built from a signed-off study's sets lacks the years that t
 }
 
 test "added years end a reading of a draft, but not of a signed-off study" {
-  with_three_drafts((ann, rex) => {
+  with_base_and_market((ann, rex) => {
     is_signed = each(false, true)
     if is_signed { expect sign(rex, b).status() == 200 }
     rests = [a, b].map(study => {
@@ -249,7 +239,7 @@ test "added years end a reading of a draft, but not of a signed-off study" {
 }
 
 test "when a new year races a sign-off, the study is either signed without it or left a draft" {
-  with_three_drafts((ann, rex) => {
+  with_base_and_market((ann, rex) => {
     (added, signed) =
       simulate(only: [], () => tasks.all(() => add_year(ann, lapse, 4, 0.04), () => sign(rex, b)))
     expect added.status() == 200 and rates_of(rex, a) == "Interest 0.03, Lapse 0.08 0.05 0.04"
@@ -263,8 +253,8 @@ test "when a new year races a sign-off, the study is either signed without it or
 }
 
 test "when two requests race for one year, or for a table's last place, just one is made" {
-  with_three_drafts((ann, _) => {
-    expect helpers.add_years(ann, interest, flat(2, 999)).status() == 200
+  with_base_and_market((ann, _) => {
+    expect helpers.add_years(ann, interest, flat(2, 999, 0.04)).status() == 200
     (other_year, code) = each((1000, "year_exists"), (1001, "too_many_rates"))
     sent = [YearRate { year: 1000, rate: 0.1 }, YearRate { year: other_year, rate: 0.2 }]
     replies =
@@ -278,7 +268,7 @@ test "when two requests race for one year, or for a table's last place, just one
 }
 
 test "a new year and an edit at once are both kept" {
-  with_three_drafts((ann, _) => {
+  with_base_and_market((ann, _) => {
     _ = simulate(only: [], () => {
       tasks.all(() => add_year(ann, lapse, 4, 0.04), () => set_rate(ann, lapse, [a, b], 0.09))
     })
@@ -288,19 +278,19 @@ test "a new year and an edit at once are both kept" {
 }
 
 test "whatever fails, all of the years are added or none, and a retry adds them once" {
-  with_three_drafts((ann, rex) => {
+  with_base_and_market((ann, rex) => {
     is_signed = each(false, true)
     if is_signed { expect sign(rex, b).status() == 200 }
     before = rates_of(ann, a)
     after = "{before} 0.04 0.04"
 
     retrying = ann.with_header("idempotency-key", "two years")
-    _ = simulate(() => helpers.add_years(retrying, lapse, flat(4, 5)))
+    _ = simulate(() => helpers.add_years(retrying, lapse, flat(4, 5, 0.04)))
 
     // A write whose connection was lost may still be running, so this has to be one read.
     page = ann.get("/studies/{a}/rates")
     expect helpers.rates_in(page) == if page.int_at("revision") == 1 { before } else { after }
-    expect years_in(helpers.add_years(retrying, lapse, flat(4, 5)).body) == [1, 3, 4, 5]
+    expect years_in(helpers.add_years(retrying, lapse, flat(4, 5, 0.04)).body) == [1, 3, 4, 5]
     expect rates_of(ann, a) == after and rates_of(ann, b) == if is_signed { before } else { after }
     expect revisions(ann) == if is_signed { [2, 1, 1] } else { [2, 2, 1] }
   })

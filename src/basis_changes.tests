@@ -1,8 +1,8 @@
 import tasks
 import server/scenarios { Reply, TestClient }
 import ./helpers {
-  SentBasis, add_account, add_set, add_study, add_table, basis_for, rates_of, refusal_in, set_rate,
-  set_rates, set_year, sign, times, whole_library, with_server,
+  SentBasis, add_account, add_set, add_study, add_table, basis_for, rates_of, refusal_in, revisions,
+  set_rate, set_rates, set_year, sign, times, whole_library, with_library,
 }
 import ./rates { YearRate }
 
@@ -17,18 +17,18 @@ const b = 2
 const c = 3
 
 // The set Base holds the three tables, and the drafts A, B and C each use just Base.
-fn with_three_drafts(scene: fn(TestClient, TestClient)) {
-  with_server(() => {
-    (ann, rex) = (add_account("ann", :analyst), add_account("rex", :reviewer))
-    tables = [
-      `{"name":"Lapse","rates":[{"year":2,"rate":0.05},{"year":1,"rate":0.08}]}`,
-      `{"name":"Interest","rates":[{"year":1,"rate":0.03}]}`,
-      `{"name":"Expense","rates":[{"year":1,"rate":50}]}`,
-    ]
-    _ = add_set(ann, tables.map(body => ann.post("/tables", body).int_at("id")), "Base")
-    for name in ["A", "B", "C"] { _ = add_study(ann, [base], name) }
-    scene(ann, rex)
-  })
+fn with_shared_base(scene: fn(TestClient, TestClient)) {
+  tables = [
+    `{"name":"Lapse","rates":[{"year":2,"rate":0.05},{"year":1,"rate":0.08}]}`,
+    `{"name":"Interest","rates":[{"year":1,"rate":0.03}]}`,
+    `{"name":"Expense","rates":[{"year":1,"rate":50}]}`,
+  ]
+  with_library(
+    tables,
+    sets: [("Base", [lapse, interest, expense])],
+    drafts: [("A", base), ("B", base), ("C", base)],
+    scene,
+  )
 }
 
 fn plain(rate: Rate) -> Text { rate.text().without_trailing_zeros() }
@@ -48,7 +48,7 @@ fn lines_of(reply: Reply) -> List<Text> {
 }
 
 test "a preview has nulls for the records that would be new, and saves nothing" {
-  with_three_drafts((ann, _) => {
+  with_shared_base((ann, _) => {
     before = whole_library(ann)
     shown = basis_for([b, a], [set_year(expense, 1, 50), times(lapse, 1.1)]).preview(ann)
     expect lines_of(shown) == [
@@ -63,17 +63,13 @@ test "a preview has nulls for the records that would be new, and saves nothing" 
 
 // ## Making a change
 
-fn revisions(client: TestClient) -> List<Int> {
-  [a, b, c].map(study => client.get("/studies/{study}").int_at("revision"))
-}
-
 // A single edit, which copies Lapse to table 4 and Base to set 2.
 fn split_lapse(ann: TestClient, studies: [Int]) {
   expect set_rates(ann, lapse, studies, [YearRate { year: 2, rate: 0.06 }]).int_at("table") == 4
 }
 
 test "a set is copied once for two tables, and a signed-off study keeps its rates" {
-  with_three_drafts((ann, rex) => {
+  with_shared_base((ann, rex) => {
     expect sign(rex, c).status() == 200
     (signed, next) =
       (rex.get("/studies/3/rates"), rex.get("/studies/1/rates?limit=1").text_at("next"))
@@ -91,9 +87,9 @@ test "a set is copied once for two tables, and a signed-off study keeps its rate
 }
 
 test "a change reaches a study's copy of its table only with copies" {
-  with_three_drafts((ann, _) => {
+  with_shared_base((ann, _) => {
     split_lapse(ann, [a])
-    expect refusal_of(ann, basis_for([a, b], [times(lapse, 1.1)]))
+    expect refusal_by_both_routes(ann, basis_for([a, b], [times(lapse, 1.1)]))
       == "409 table_not_used: study 1 uses no table that's reached"
 
     expect lines_of(basis_for([a, b], [times(lapse, 1.1).and_copies()]).apply(ann)) == [
@@ -111,7 +107,7 @@ test "a change reaches a study's copy of its table only with copies" {
 }
 
 test "equal tables aren't merged, and a set is relinked once for two tables" {
-  with_three_drafts((ann, _) => {
+  with_shared_base((ann, _) => {
     split_lapse(ann, [a])
     expect lines_of(basis_for([a, b], [set_year(lapse, 2, 0.06).and_copies()]).apply(ann)) == [
       "1 Lapse copied, [2] share 5 (2: 0.05 to 0.06)",
@@ -132,22 +128,24 @@ test "equal tables aren't merged, and a set is relinked once for two tables" {
 }
 
 test "a change reaches a copy of a copy, but never an original" {
-  with_three_drafts((ann, _) => {
+  with_shared_base((ann, _) => {
     split_lapse(ann, [a, b])
     expect set_rate(ann, 4, [a], 0.1).int_at("table") == 5
     expect lines_of(basis_for([a], [times(lapse, 2, [1]).and_copies()]).apply(ann))
       == ["5 Lapse edited_in_place, [1] share 5 (1: 0.1 to 0.2)", "copied [], relinked []"]
     expect rates_of(ann, a) == "Expense 50, Interest 0.03, Lapse 0.2 0.06"
 
-    expect refusal_of(ann, basis_for([a, b, c], [times(4, 2).and_copies()]))
+    expect refusal_by_both_routes(ann, basis_for([a, b, c], [times(4, 2).and_copies()]))
       == "409 table_not_used: study 3 uses no table that's reached"
-    expect refusal_of(ann, basis_for([a], [lapse, 4].map(id => times(id, 2).and_copies())))
-      == "422 table_reached_twice: two changes reach table 5"
+    expect refusal_by_both_routes(
+      ann,
+      basis_for([a], [lapse, 4].map(id => times(id, 2).and_copies())),
+    ) == "422 table_reached_twice: two changes reach table 5"
   })
 }
 
 test "products are rounded, and a retry doesn't multiply again" {
-  with_three_drafts((ann, _) => {
+  with_shared_base((ann, _) => {
     numbers: List<Rate> = [0.000000005, -0.000000005, 0.123456789, 0]
     entries = List.filled_by(4, i => YearRate { year: i + 1, rate: numbers[i] })
     tiny = ann.post("/tables", json.object().put("name", "Tiny").put("rates", entries).finish())
@@ -168,7 +166,8 @@ test "products are rounded, and a retry doesn't multiply again" {
 
 // ## Refusals
 
-fn refusal_of(ann: TestClient, sent: SentBasis) -> Text {
+// The change and its preview have to be refused alike, and leave the library as it was.
+fn refusal_by_both_routes(ann: TestClient, sent: SentBasis) -> Text {
   before = whole_library(ann)
   refusal = refusal_in(sent.apply(ann))
   expect refusal_in(sent.preview(ann)) == refusal
@@ -177,7 +176,7 @@ fn refusal_of(ann: TestClient, sent: SentBasis) -> Text {
 }
 
 test "a fault in one change refuses the whole basis change, and is named" {
-  with_three_drafts((ann, rex) => {
+  with_shared_base((ann, rex) => {
     (good, unheld) = (set_year(interest, 1, 0.025), add_table(ann))
     for (second, expected) in [
       (set_year(lapse, 3, 0.1), "422 unknown_year: table 1 has no year 3"),
@@ -193,21 +192,22 @@ test "a fault in one change refuses the whole basis change, and is named" {
       ),
       (times(99, 2), "422 unknown_table: there's no table 99"),
     ] {
-      expect refusal_of(ann, basis_for([a, b], [good, second])) == expected
-      expect refusal_of(ann, basis_for([b, a], [second.and_copies(), good])) == expected
+      expect refusal_by_both_routes(ann, basis_for([a, b], [good, second])) == expected
+      expect refusal_by_both_routes(ann, basis_for([b, a], [second.and_copies(), good])) == expected
     }
 
-    expect refusal_of(ann, basis_for([a, 99], [good]))
+    expect refusal_by_both_routes(ann, basis_for([a, 99], [good]))
       == "409 table_not_used: study 99 uses no table that's reached"
     expect sign(rex, b).status() == 200
     for changes in [[good, times(lapse, 1.1)], [times(interest, 1), times(lapse, 1)]] {
-      expect refusal_of(ann, basis_for([a, b], changes)) == "409 signed_off: study 2 is signed off"
+      expect refusal_by_both_routes(ann, basis_for([a, b], changes))
+        == "409 signed_off: study 2 is signed off"
     }
   })
 }
 
 test "a malformed basis change gets 400" {
-  with_three_drafts((ann, _) => {
+  with_shared_base((ann, _) => {
     good = `{"table":1,"multiply_by":2}`
     bad_changes = [
       `{"table":1}`,
@@ -238,19 +238,19 @@ test "a malformed basis change gets 400" {
 
 // ## A preview's check
 
-fn expect_stale(ann: TestClient, sent: SentBasis) {
-  expect refusal_of(ann, sent).starts_with("409 stale_preview")
+fn expect_stale_preview(ann: TestClient, sent: SentBasis) {
+  expect refusal_by_both_routes(ann, sent).starts_with("409 stale_preview")
   expect sent.apply(ann).body
     == `{"error":"the preview would now be different, so look at a new one","code":"stale_preview"}`
 }
 
 test "a check holds for just as long as its preview would say the same, even past a restart" {
-  with_three_drafts((ann, _) => {
+  with_shared_base((ann, _) => {
     (sent, before) = (basis_for([a, b, c], [times(lapse, 1.1).and_copies()]), whole_library(ann))
     first = sent.preview(ann)
     expect first.text_at("tables.0.outcome") == "edited_in_place" and whole_library(ann) == before
     d = add_study(ann, [base], "D")
-    expect_stale(ann, sent.checked_by(first))
+    expect_stale_preview(ann, sent.checked_by(first))
 
     second = sent.preview(ann)
     expect lines_of(second) == [
@@ -268,33 +268,38 @@ test "a check holds for just as long as its preview would say the same, even pas
         .replace(`"result":null`, `"result":4`)
         .replace(`"id":null`, `"id":2`)
         .replace(",\"check\":{second.json_at("check")}", "")
-    expect_stale(ann, checked)
+    expect_stale_preview(ann, checked)
     expect rates_of(ann, a) == "Expense 55, Interest 0.03, Lapse 0.088 0.055"
   })
 }
 
 test "a check is stale while a rate that it showed is different, or once a study is signed off" {
-  with_three_drafts((ann, rex) => {
+  with_shared_base((ann, rex) => {
     sent = basis_for([a, b], [set_year(lapse, 1, 0.5)])
     checked = sent.checked_by(sent.preview(ann))
-    for made_up in ["", "0", "é"] { expect_stale(ann, SentBasis { ..sent, check: made_up }) }
+    for made_up in ["", "0", "é"] {
+      expect_stale_preview(ann, SentBasis { ..sent, check: made_up })
+    }
 
     expect set_rate(ann, lapse, [a, b, c], 0.09).status() == 200
-    expect_stale(ann, checked)
+    expect_stale_preview(ann, checked)
     expect set_rate(ann, lapse, [a, b, c], 0.08).status() == 200
     expect checked.preview(ann).status() == 200
     expect sign(rex, b, revision: 3).status() == 200
-    expect_stale(ann, checked)
+    expect_stale_preview(ann, checked)
   })
 }
 
 test "a check doesn't depend on what its preview left out, on the wording or on who sends it" {
-  with_three_drafts((ann, rex) => {
+  with_shared_base((ann, rex) => {
     shown = basis_for([a, b], [times(lapse, 2, [1]), times(expense, 2)]).preview(ann)
     expect set_rates(ann, lapse, [a, b, c], [YearRate { year: 2, rate: 0.06 }]).status() == 200
     expect sign(rex, add_study(ann, [base])).status() == 200
 
-    expect_stale(ann, basis_for([a], [times(lapse, 2, [1]), times(expense, 2)]).checked_by(shown))
+    expect_stale_preview(
+      ann,
+      basis_for([a], [times(lapse, 2, [1]), times(expense, 2)]).checked_by(shown),
+    )
     reworded = basis_for([b, a], [set_year(expense, 1, 100), times(lapse, 2, [1]).and_copies()])
     expect reworded.checked_by(shown).apply(add_account("amy", :analyst)).status() == 200
     expect rates_of(ann, a) == "Expense 100, Interest 0.03, Lapse 0.16 0.06"
@@ -331,7 +336,7 @@ fn preview_whole_basis(ann: TestClient) -> Rate {
 }
 
 test "through a stream of basis changes, no page or preview shows part of one" {
-  with_three_drafts((ann, rex) => {
+  with_shared_base((ann, rex) => {
     scenarios.set_peer("sql", :slow(10ms))  // So reads come between a change's statements.
     _ = tasks.all(
       () => change_up_to(ann, 100),
@@ -353,7 +358,7 @@ const old_basis: Str = "Expense 50, Interest 0.03, Lapse 0.08 0.05"
 const new_basis: Str = "Expense 50, Interest 0.025, Lapse 0.088 0.055"
 
 test "when a basis change races a sign-off, exactly one of them happens" {
-  with_three_drafts((ann, rex) => {
+  with_shared_base((ann, rex) => {
     (changed, signed) =
       simulate(only: [], () => tasks.all(() => year_end().apply(ann), () => sign(rex, b)))
     is_signed = signed.status() == 200
@@ -370,7 +375,7 @@ test "when a basis change races a sign-off, exactly one of them happens" {
 }
 
 test "when two analysts send one check at once, the rates are multiplied once" {
-  with_three_drafts((ann, _) => {
+  with_shared_base((ann, _) => {
     analysts = [copy ann, add_account("amy", :analyst)]
     checked = year_end().checked_by(year_end().preview(ann))
     statuses =
@@ -381,7 +386,7 @@ test "when two analysts send one check at once, the rates are multiplied once" {
 }
 
 test "a retry that's sent while its basis change is still running gets the same reply" {
-  with_three_drafts((ann, _) => {
+  with_shared_base((ann, _) => {
     retrying = ann.with_header("idempotency-key", "year end").with_timeout(10m)
     scenarios.set_peer("sql", :slow(1s))
     replies = tasks.map_index(2, _ => year_end().apply(retrying))
@@ -391,7 +396,7 @@ test "a retry that's sent while its basis change is still running gets the same 
 }
 
 test "whatever fails, a basis change is whole or not there, and its retry makes it once" {
-  with_three_drafts((ann, _) => {
+  with_shared_base((ann, _) => {
     retrying = ann.with_header("idempotency-key", "year end")
     _ = simulate(() => year_end().apply(retrying))
     expect [old_basis, new_basis].has(rates_of(ann, b))

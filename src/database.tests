@@ -10,7 +10,7 @@ import ./main
 with scenarios
 
 // Sends a statement as another program would, and returns the rule that refused it, if one did.
-fn refusal_of(statement: Sql) -> Text? {
+fn broken_rule(statement: Sql) -> Text? {
   with db.Pool = db.new_pool(), db.Db = test_db.of_scene() {
     _ = db.execute(db.unchecked(statement)) catch e { return e.log_tag() }
   }
@@ -66,15 +66,15 @@ test "the database itself refuses any write that would change a signed-off study
         "table_is_not_replaced",
       ),
     ]
-    for (statement, rule) in attempts { expect refusal_of(statement) == rule }
+    for (statement, rule) in attempts { expect broken_rule(statement) == rule }
 
     // A table that has rules can't be truncated at all, so no one rule is named.
-    expect refusal_of("truncate study_set") == "other"
-    expect refusal_of("truncate set_table") == "other"
-    expect refusal_of("truncate signed_set") == "other"
+    expect broken_rule("truncate study_set") == "other"
+    expect broken_rule("truncate set_table") == "other"
+    expect broken_rule("truncate signed_set") == "other"
     expect whole_library(ann) == before
 
-    expect refusal_of("update rate_table set name = 'draft' where id = 2") is none
+    expect broken_rule("update rate_table set name = 'draft' where id = 2") is none
     expect rates_of(ann, 1) == "lapse 0.1 0.2"
   })
 }
@@ -96,16 +96,16 @@ const signing_by_replacement: Sql = """
   """
 
 fn expect_set_1_frozen() {
-  expect refusal_of("insert into set_table values (1, 2)") == "listed_set_gains_no_table"
-  expect refusal_of("delete from set_table where set_id = 1") == "listed_set_loses_no_table"
-  expect refusal_of("update rate_table set name = '' where id = 1")
+  expect broken_rule("insert into set_table values (1, 2)") == "listed_set_gains_no_table"
+  expect broken_rule("delete from set_table where set_id = 1") == "listed_set_loses_no_table"
+  expect broken_rule("update rate_table set name = '' where id = 1")
     == "table_of_listed_set_is_final"
-  expect refusal_of("update rate_table set name = '' where id = 2") is none
+  expect broken_rule("update rate_table set name = '' where id = 2") is none
 }
 
 test "a study's sets are frozen when another program signs it" {
   with_server(inserts: [one_draft], () => {
-    expect refusal_of(each(signing, signing_by_replacement)) is none
+    expect broken_rule(each(signing, signing_by_replacement)) is none
     expect_set_1_frozen()
   })
 }
@@ -120,8 +120,8 @@ test "the sets of a study that was signed before they were listed are frozen" {
 
 test "a study can't be signed while one of its sets is left out of the list" {
   with_server(inserts: [one_draft, "alter table study disable trigger list_signed_sets"], () => {
-    expect refusal_of(signing) == "updated_study_has_sets_listed"
-    expect refusal_of(signing_by_replacement) == "added_study_has_sets_listed"
+    expect broken_rule(signing) == "updated_study_has_sets_listed"
+    expect broken_rule(signing_by_replacement) == "added_study_has_sets_listed"
   })
 }
 
@@ -139,7 +139,7 @@ test "the database accepts writes to what only a draft study reaches" {
       "delete from assumption_set where id = 2",
       "delete from study where id = 2",
     ]
-    for statement in writes { expect refusal_of(statement) is none }
+    for statement in writes { expect broken_rule(statement) is none }
   })
 }
 
@@ -163,8 +163,8 @@ test "a study that an earlier build signed shows its signer's name, even once th
     expect study.text_at("signed_by_name") == "Pricing reveiw"
     expect rates_of(ann, 1) == "Lapse 0.05" and ann.get("/studies/1/rates").int_at("revision") == 3
 
-    expect refusal_of("update account set name = 'Pricing review' where id = 2") is none
-    expect refusal_of("update account set role = 'analyst' where id = 2") is none
+    expect broken_rule("update account set name = 'Pricing review' where id = 2") is none
+    expect broken_rule("update account set role = 'analyst' where id = 2") is none
     expect ann.get("/studies/1").body == study.body.replace("reveiw", "review")
   })
 }
@@ -189,8 +189,8 @@ fn Library.add(self) {
       """,
     "update study set signed_by = 1, signed_at = now() where id > 1 + {@drafts}",
   ]
-  for statement in statements { expect refusal_of(statement) is none }
-  if @is_analyzed { expect refusal_of("analyze") is none }
+  for statement in statements { expect broken_rule(statement) is none }
+  if @is_analyzed { expect broken_rule("analyze") is none }
 }
 
 // Makes the write, and counts the rows and index entries that the database reads to accept it.

@@ -2,7 +2,7 @@ import server/scenarios { TestClient, checkpoint }
 import server/test_db
 import ./helpers {
   add_account, add_set, add_study, add_table, ids_at, rates_of, refusal_in, set_rate, set_rates,
-  sign, whole_library, with_server,
+  sign, whole_library, with_server, with_staff,
 }
 import ./rates { YearRate }
 
@@ -88,8 +88,7 @@ test "an edit that's refused, or that changes no rate, leaves the library as it 
 }
 
 test "a refusal names the study or the year at fault, wherever the request lists it" {
-  with_server(() => {
-    (ann, rex) = (add_account("ann", :analyst), add_account("rex", :reviewer))
+  with_staff((ann, rex) => {
     lapse = add_table(ann)
     base = add_set(ann, [lapse])
 
@@ -116,8 +115,7 @@ test "a refusal names the study or the year at fault, wherever the request lists
 }
 
 test "a reviewer can't sign for rates that changed after they read them" {
-  with_server(() => {
-    (ann, rex) = (add_account("ann", :analyst), add_account("rex", :reviewer))
+  with_staff((ann, rex) => {
     lapse = add_table(ann)
     base = add_set(ann, [lapse])
     (changed, untouched) = (add_study(ann, [base]), add_study(ann, [base]))

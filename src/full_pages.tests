@@ -3,7 +3,7 @@
 import json
 import sql
 import server/scenarios { Reply, TestClient }
-import ./helpers { add_account, add_set, add_study, with_server }
+import ./helpers { add_set, add_study, with_staff }
 import ./rates { Rate, YearRate }
 
 with scenarios
@@ -29,8 +29,7 @@ fn items(records: [Reply]) -> Text {
 }
 
 test "a reviewer reads a study's 100 tables of 1,000 rates in one page" {
-  with_server(() => {
-    (ann, rex) = (add_account("ann", :analyst), add_account("rex", :reviewer))
+  with_staff((ann, rex) => {
     tables = List.filled_by(100, _ => add_longest_table(ann, 0.05))
     study = add_study(ann, [add_set(ann, ids(tables))])
     expect_read(rex, "/studies/{study}/rates", "\{\"revision\":1,{items(tables)}}")
@@ -45,8 +44,7 @@ fn add_hundred(ann: TestClient, path: Str, field: Str, parts: [Reply]) -> List<R
 
 test "every GET route gives back a full page of the largest records, just as they were accepted" {
   set_time_limit(120s)
-  with_server(() => {
-    (ann, rex) = (add_account("ann", :analyst), add_account("rex", :reviewer))
+  with_staff((ann, rex) => {
     tables = List.filled_by(100, _ => add_longest_table(ann, -999999.999999999))
     sets = add_hundred(ann, "/sets", "tables", tables)
     studies = add_hundred(ann, "/studies", "sets", sets)
@@ -72,8 +70,7 @@ const tables_out_of_order: Sql = """
 
 test "a full page is still read when it takes many times the usual work" {
   set_time_limit(120s)
-  with_server(inserts: [tables_out_of_order], () => {
-    (ann, rex) = (add_account("ann", :analyst), add_account("rex", :reviewer))
+  with_staff(inserts: [tables_out_of_order], (ann, rex) => {
     study = add_study(ann, [add_set(ann, List.filled_by(100, i => i + 1))])
     for path in ["/tables", "/studies/{study}/rates"] {
       page = rex.get(path)

@@ -1,4 +1,4 @@
-// What the scenes share. Each runs the real server beside an empty database.
+// What the tests share. Each scene runs the real server beside a database of its own.
 import json { Json }
 import sql
 import server/db { Schema }
@@ -8,7 +8,9 @@ import ./access { Role }
 import ./database
 import ./main
 import ./rate_tables { RateTable }
-import ./rates { Rate, Year, YearRate }
+import ./rates { Rate, Rates, Year, YearRate }
+
+// ## Where a scene begins
 
 pub const admin_token: Str = "the admin's token for tests"
 
@@ -21,6 +23,48 @@ pub fn with_server(inserts: [Sql] = [], connections: Int = 16, scene: fn()) {
     scene,
   )
 }
+
+// Gives the scene the analyst Ann and the reviewer Rex, whose accounts are 2 and 3.
+pub fn with_staff(inserts: [Sql] = [], connections: Int = 16, scene: fn(TestClient, TestClient)) {
+  with_server(inserts, connections, () => {
+    scene(add_account("ann", :analyst), add_account("rex", :reviewer))
+  })
+}
+
+// For each n from 1 to `count`, study n alone uses set n, which alone holds table n.
+pub fn with_separate_studies(count: Int, connections: Int = 16, scene: fn(TestClient, TestClient)) {
+  with_staff(connections: connections, (ann, rex) => {
+    for _ in 0..count { _ = add_study(ann, [add_set(ann, [add_table(ann)])]) }
+    scene(ann, rex)
+  })
+}
+
+// A table is given as its JSON, a set as its name and its tables, and a draft as its name and its
+// one set. Each kind's ids count from 1.
+pub fn with_library(
+  tables: [Str],
+  sets: [(Str, List<Int>)],
+  drafts: [(Str, Int)],
+  scene: fn(TestClient, TestClient),
+) {
+  with_staff((ann, rex) => {
+    for body in tables { expect ann.post("/tables", body).status() == 201 }
+    for (name, held) in sets { _ = add_set(ann, held, name) }
+    for (name, set) in drafts { _ = add_study(ann, [set], name) }
+    scene(ann, rex)
+  })
+}
+
+// Studies 1 and 2 use the one set, which holds both tables.
+pub fn with_two_drafts(scene: fn(TestClient, TestClient)) {
+  tables = [
+    `{"name":"Lapse","rates":[{"year":1,"rate":0.05}]}`,
+    `{"name":"Interest","rates":[{"year":1,"rate":0.03}]}`,
+  ]
+  with_library(tables, sets: [("base", [1, 2])], drafts: [("A", 1), ("B", 1)], scene)
+}
+
+// ## Requests
 
 pub fn with_token(name: Str, token: Str) -> TestClient {
   as_user(name).with_header("authorization", "Bearer {token}")
@@ -59,7 +103,7 @@ pub fn set_rates(analyst: TestClient, table_id: Int, studies: [Int], changes: [Y
 
 // Sets the rate for year 1.
 pub fn set_rate(analyst: TestClient, table_id: Int, studies: [Int], rate: Rate = 0.5) -> Reply {
-  set_rates(analyst, table_id, studies, [YearRate { year: 1, rate }])
+  set_rates(analyst, table_id, studies, in_year(1, rate))
 }
 
 pub fn add_years(analyst: TestClient, table_id: Int, added: [YearRate]) -> Reply {
@@ -67,8 +111,10 @@ pub fn add_years(analyst: TestClient, table_id: Int, added: [YearRate]) -> Reply
 }
 
 pub fn add_year(analyst: TestClient, table_id: Int, year: Year, rate: Rate) -> Reply {
-  add_years(analyst, table_id, [YearRate { year, rate }])
+  add_years(analyst, table_id, in_year(year, rate))
 }
+
+// ## Replies
 
 pub fn refusal_in(reply: Reply) -> Text {
   "{reply.status()} {reply.text_at("code")}: {reply.text_at("error")}"
@@ -95,8 +141,22 @@ pub fn ids_at(client: TestClient, path: Str) -> List<Int> {
   List.filled_by(page.int_at("items.size"), i => page.int_at("items.{i}.id"))
 }
 
+// Returns each study's revision, in order of id.
+pub fn revisions(client: TestClient) -> List<Int> {
+  ids_at(client, "/studies").map(study => client.get("/studies/{study}").int_at("revision"))
+}
+
 pub fn whole_library(client: TestClient) -> List<Text> {
   ["/tables", "/sets", "/studies"].map(path => copy client.get(path).body)
+}
+
+// ## Rates
+
+pub fn in_year(year: Year, rate: Rate) -> Rates { [YearRate { year, rate }] }
+
+// This isn't a `Rates`, so that a test can send too many.
+pub fn flat(first: Year, last: Year, rate: Rate) -> List<YearRate> {
+  List.filled_by(last - first + 1, at => YearRate { year: first + at, rate })
 }
 
 // ## The bodies of basis changes
@@ -116,7 +176,7 @@ pub fn times(table_id: Int, factor: Rate, years: List<Int>? = none) -> SentChang
 }
 
 pub fn set_year(table_id: Int, year: Year, rate: Rate) -> SentChange {
-  SentChange { table: table_id, rates: [YearRate { year, rate }] }
+  SentChange { table: table_id, rates: in_year(year, rate) }
 }
 
 pub fn SentChange.and_copies(self) -> SentChange { SentChange { ..self, with_copies: true } }

@@ -1,7 +1,8 @@
 import server/scenarios { TestClient }
 import server/test_db
 import ./helpers {
-  add_account, add_set, add_study, add_table, basis_for, rates_of, set_rate, times, with_server,
+  add_account, add_set, add_study, basis_for, rates_of, set_rate, times, with_separate_studies,
+  with_server,
 }
 import ./rates { YearRate }
 
@@ -9,15 +10,6 @@ with scenarios
 
 fn with_key(client: TestClient, key: Str) -> TestClient {
   client.with_header("idempotency-key", key)
-}
-
-// Study 1 alone uses table 1.
-fn with_one_draft(scene: fn(TestClient)) {
-  with_server(() => {
-    ann = add_account("ann", :analyst)
-    _ = add_study(ann, [add_set(ann, [add_table(ann)])])
-    scene(ann)
-  })
 }
 
 test "a retried basis change gets its first reply, though that's over 1 MiB and its check is spent" {
@@ -40,7 +32,7 @@ test "a retried basis change gets its first reply, though that's over 1 MiB and 
 }
 
 test "a key is for one request by one account, and a refusal doesn't use it up" {
-  with_one_draft(ann => {
+  with_separate_studies(1, (ann, _) => {
     doubling = basis_for([1], [times(1, 2)])
     expect basis_for([1], [times(9, 2)]).apply(with_key(ann, "k")).status() == 422
     expect doubling.apply(with_key(ann, "k")).status() == 200
@@ -55,7 +47,7 @@ test "a key is for one request by one account, and a refusal doesn't use it up" 
 }
 
 test "a reply is kept for as long as its key, and is then cleared away" {
-  with_one_draft(ann => {
+  with_separate_studies(1, (ann, _) => {
     doubling = basis_for([1], [times(1, 2)])
     first = doubling.apply(with_key(ann, "first"))
     scenarios.move_clock(23h + 59m)

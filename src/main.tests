@@ -5,15 +5,14 @@ import server/scenarios { Reply, TestClient, anonymous, kill, set_peer, start }
 import server/test_db
 import ./helpers {
   add_account, add_set, add_study, add_table, basis_for, ids_at, rates_of, set_rate, sign, times,
-  with_server,
+  with_separate_studies, with_server, with_staff,
 }
 import ./rates
 
 with scenarios
 
 test "when an edit races a sign-off, exactly one of them happens" {
-  with_server(() => {
-    (ann, rex) = (add_account("ann", :analyst), add_account("rex", :reviewer))
+  with_staff((ann, rex) => {
     lapse = add_table(ann)
     base = add_set(ann, [lapse])
     study = add_study(ann, [base])
@@ -63,8 +62,7 @@ test "two edits at once to different years of a table are both kept" {
 }
 
 test "a study that's built during an edit keeps the rates that it first showed" {
-  with_server(() => {
-    (ann, rex) = (add_account("ann", :analyst), add_account("rex", :reviewer))
+  with_staff((ann, rex) => {
     lapse = add_table(ann)
     base = add_set(ann, [lapse])
     first = add_study(ann, [base])
@@ -138,8 +136,7 @@ test "only analysts build and edit, only reviewers sign off, and strangers read 
 }
 
 test "a body may have 2,000,000 bytes, and no more" {
-  with_server(() => {
-    (ann, _) = add_separate_studies(1)
+  with_separate_studies(1, (ann, _) => {
     body = `{"name":"lapse","rates":[{"year":1,"rate":0.1}]}`
     expect ann.post("/tables", body.pad_end(2_000_000)).status() == 201
     expect ann.post("/tables", body.pad_end(2_000_001)).status() == 413
@@ -147,8 +144,7 @@ test "a body may have 2,000,000 bytes, and no more" {
 }
 
 test "every list refuses a limit that's out of range, and an after that makes no sense" {
-  with_server(() => {
-    (ann, _) = add_separate_studies(1)
+  with_separate_studies(1, (ann, _) => {
     for path in ["/tables", "/sets", "/studies", "/studies/1/rates", "/tables/1/studies"] {
       for query in ["limit=0", "limit=101", "after=x"] {
         expect ann.get("{path}?{query}").status() == 400
@@ -158,8 +154,7 @@ test "every list refuses a limit that's out of range, and an after that makes no
 }
 
 test "no record can be deleted, replaced or patched" {
-  with_server(() => {
-    (ann, _) = add_separate_studies(1)
+  with_separate_studies(1, (ann, _) => {
     expect ann.delete("/tables/1").status() == 405
     expect ann.put("/studies/1", `{"name":"term","sets":[1]}`).status() == 405
     expect ann.patch("/sets/1", `{"name":"other"}`).status() == 405
@@ -167,8 +162,7 @@ test "no record can be deleted, replaced or patched" {
 }
 
 test "a slow edit is made, though others keep building and signing studies" {
-  with_server(() => {
-    (ann, rex) = (add_account("ann", :analyst), add_account("rex", :reviewer))
+  with_staff((ann, rex) => {
     lapse = add_table(ann)
     base = add_set(ann, [lapse])
     (chosen, _) = (add_study(ann, [base]), add_study(ann, [base]))
@@ -203,23 +197,16 @@ fn Chore.send(self, ann: TestClient, rex: TestClient, id: Int) -> Reply {
   }
 }
 
+// Waits as long as it takes.
 fn Chore.run(self, ann: TestClient, rex: TestClient, id: Int) {
-  expect @send(ann, rex, id).status() is 200 | 201
-}
-
-// Returns an analyst and a reviewer who wait as long as it takes. Each study has its own table.
-fn add_separate_studies(count: Int) -> (TestClient, TestClient) {
-  (ann, rex) = (add_account("ann", :analyst), add_account("rex", :reviewer))
-  for _ in 0..count { _ = add_study(ann, [add_set(ann, [add_table(ann)])]) }
-  (ann.with_timeout(10m), rex.with_timeout(10m))
+  expect @send(ann.with_timeout(10m), rex.with_timeout(10m), id).status() is 200 | 201
 }
 
 test "no stream of other writes keeps a slow edit from being made" (
   chores: [Chore; 30],
   is_copied: Bool,
 ) {
-  with_server(() => {
-    (ann, rex) = add_separate_studies(chores.size + 1)
+  with_separate_studies(chores.size + 1, (ann, rex) => {
     if is_copied { _ = add_study(ann, [1]) }
 
     set_peer("sql", :slow(300ms))
@@ -233,8 +220,7 @@ test "no stream of other writes keeps a slow edit from being made" (
 }
 
 test "with more slow writes than connections, each is made, and reads don't wait for them" {
-  with_server(() => {
-    (ann, rex) = add_separate_studies(40)
+  with_separate_studies(40, (ann, rex) => {
     set_peer("sql", :slow(500ms))  // Together they take a minute or two.
     _ = tasks.all(
       () => tasks.map_index(40, i => Chore.all[i % Chore.all.size].run(ann, rex, i + 1)),
@@ -251,8 +237,7 @@ test "with more slow writes than connections, each is made, and reads don't wait
 }
 
 test "a client that sends its body slowly doesn't hold up other writes" {
-  with_server(() => {
-    (ann, rex) = add_separate_studies(2)
+  with_separate_studies(2, (ann, rex) => {
     _ = tasks.all(
       () => Chore.small_edit.run(ann.with_slow_body(40s), rex, 1),
       () => {
@@ -264,8 +249,7 @@ test "a client that sends its body slowly doesn't hold up other writes" {
 }
 
 test "while the database is away, a read fails without a long wait" {
-  with_server(() => {
-    (ann, _) = add_separate_studies(1)
+  with_separate_studies(1, (ann, _) => {
     set_peer("sql", each(:down, :stall))
     expect ann.with_timeout(40s).get("/studies/1/rates").status() == 503
   })
@@ -284,8 +268,7 @@ fn expect_shut_out(after: Duration, request: fn() -> Reply) {
 }
 
 test "no write is made if its token is replaced while its body is on the way" {
-  with_server(() => {
-    (ann, rex) = add_separate_studies(1)
+  with_separate_studies(1, (ann, rex) => {
     (chore, before) = (each(Chore.all), helpers.whole_library(ann))
     expect_shut_out(1s, () => chore.send(ann.with_slow_body(2s), rex.with_slow_body(2s), 1))
     expect helpers.whole_library(helpers.admin()) == before
@@ -302,8 +285,7 @@ test "no account is changed if its admin's token is replaced while the body is o
 }
 
 test "no write is made if its token is replaced while it waits for its turn" {
-  with_server(() => {
-    (ann, rex) = add_separate_studies(5)
+  with_separate_studies(5, (ann, rex) => {
     (amy, chore) = (add_account("amy", :analyst), each(Chore.all))
     set_peer("sql", :slow(300ms))
     _ = tasks.all(
@@ -317,8 +299,7 @@ test "no write is made if its token is replaced while it waits for its turn" {
 }
 
 test "no queue of the library's writes holds up replacing a token, however few connections there are" {
-  with_server(connections: each(2, 16), () => {
-    (ann, rex) = add_separate_studies(40)
+  with_separate_studies(40, connections: each(2, 16), (ann, rex) => {
     (ada, _) = (add_account("ada", :admin).with_timeout(10m), add_account("amy", :analyst))
     set_peer("sql", :slow(500ms))
     when_idle = time_replacement(ada)
@@ -343,8 +324,7 @@ fn time_replacement(admin: TestClient) -> Duration {
 // ## Query parameters
 
 test "a basis change or a sign-off that asks for a dry run isn't made" {
-  with_server(() => {
-    (ann, rex) = add_separate_studies(1)
+  with_separate_studies(1, (ann, rex) => {
     doubling = `{"studies":[1],"changes":[{"table":1,"multiply_by":2}]}`
     refused = [
       (ann, "/basis-changes?dry_run=1", doubling, "dry_run"),
@@ -371,8 +351,7 @@ test "a basis change or a sign-off that asks for a dry run isn't made" {
 test "a good POST is refused with any query parameter, which is named, and changes nothing" (
   parameter: url.Param,
 ) {
-  with_server(() => {
-    (ann, rex) = add_separate_studies(1)
+  with_separate_studies(1, (ann, rex) => {
     (admin, before) = (helpers.admin(), helpers.whole_library(ann))
     basis = `{"studies":[1],"changes":[{"table":1,"multiply_by":2}]}`
     posts = [
@@ -403,8 +382,7 @@ test "a good POST is refused with any query parameter, which is named, and chang
 }
 
 test "a query parameter is refused ahead of a wrong role, but not of an unknown path" {
-  with_server(() => {
-    (_, rex) = add_separate_studies(1)
+  with_separate_studies(1, (_, rex) => {
     body = `{"name":"lapse","rates":[{"year":1,"rate":0.1}]}`
     expect rex.post("/tables", body).status() == 403
     refused = rex.post("/tables?x=1", body)
@@ -416,8 +394,7 @@ test "a query parameter is refused ahead of a wrong role, but not of an unknown 
 // ## Numbers
 
 test "a small rate with too many digits is told so, wherever it's sent" {
-  with_server(() => {
-    (ann, _) = add_separate_studies(1)
+  with_separate_studies(1, (ann, _) => {
     basis = `{"studies":[1],"changes":[{"table":1,"rates":[{"year":1,"rate":N}]}]}`
     factor = `{"studies":[1],"changes":[{"table":1,"multiply_by":N}]}`
     posts = [

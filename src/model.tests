@@ -252,7 +252,7 @@ fn first_rate(year: Year) -> Rate {
   if year == 1 { 0.1 } else if year == 2 { 0.2 } else { 0.3 }
 }
 
-fn add_table(ann: TestClient, name: Str, years: [Year; 3]) -> Int {
+fn add_table_with_years(ann: TestClient, name: Str, years: [Year; 3]) -> Int {
   entries = years.map(year => YearRate { year, rate: first_rate(year) })
   ann.post("/tables", json.object().put("name", name).put("rates", entries).finish()).int_at("id")
 }
@@ -299,7 +299,10 @@ type Action =
 test "any history of edits keeps the spec's rules" (first_studies: [u8; 4], actions: [Action; 12]) {
   with_server(() => {
     (ann, rex) = (add_account("ann", :analyst), add_account("rex", :reviewer))
-    (lapse, death) = (add_table(ann, "lapse", [0, 1, 2]), add_table(ann, "death", [1, 2, 9999]))
+    (lapse, death) = (
+      add_table_with_years(ann, "lapse", [0, 1, 2]),
+      add_table_with_years(ann, "death", [1, 2, 9999]),
+    )
     sets = [
       add_set(ann, [lapse], "a"),
       add_set(ann, [lapse, death], "b"),
@@ -530,7 +533,7 @@ data Past { sets: [u8; 4], studies: [u8; 5], edits: [Choice; 4], is_first_signed
 
 fn Past.build(self) -> TestClient {
   ann = add_account("ann", :analyst)
-  tables = ["lapse", "death", "cost"].map(name => add_table(ann, name, [0, 1, 2]))
+  tables = ["lapse", "death", "cost"].map(name => add_table_with_years(ann, name, [0, 1, 2]))
   sets = @sets.map(choice => add_set(ann, some_of(tables, choice), "set {choice}"))
   for choice in @studies { _ = add_study(ann, some_of(sets, choice)) }
   for choice in @edits {

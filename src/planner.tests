@@ -1,6 +1,5 @@
-import ./rates { Rate, YearRate }
-
-fn in_year(year: Year, rate: Rate) -> Rates { [YearRate { year, rate }] }
+import ./helpers { flat, in_year }
+import ./rates { Rate }
 
 fn studies(ids: [Int]) -> Set<StudyId> { Set.of(ids.map(id => StudyId(id))) }
 
@@ -55,32 +54,30 @@ test "a refusal names its cause" {
 
 // ## Adding years
 
-fn flat(first: Year, last: Year) -> Rates {
-  List.filled_by(last - first + 1, at => YearRate { year: first + at, rate: 0.1 })
-}
-
 fn plan_years(links: [(Int, Int)], added: Rates, signed: Int? = none) -> Plan {
   target = shared_by(links, signed)
   plan_edit(target, Edit { chosen: Audience.drafts.studies(target), change: :add_years(added) })
 }
 
 test "a table gains years in place if just drafts use it, or no study does" {
-  expect plan_years([(1, 10), (2, 10), (2, 20)], flat(2, 1000)) == :in_place(flat(1, 1000))
-  expect plan_years([], flat(0, 0)) == :in_place(flat(0, 1))
+  expect plan_years([(1, 10), (2, 10), (2, 20)], flat(2, 1000, 0.1))
+    == :in_place(flat(1, 1000, 0.1))
+  expect plan_years([], flat(0, 0, 0.1)) == :in_place(flat(0, 1, 0.1))
 }
 
 test "drafts gain years in a copy if a signed-off study uses the table too" {
-  expect plan_years([(1, 10), (2, 20), (3, 20), (3, 30)], flat(2, 3), signed: 3) == :split(Split {
-    rates: flat(1, 3),
-    relinked_sets: sets([10]),
-    copied_sets: sets([20]),
-    moved_studies: studies([1, 2]),
-  })
+  expect plan_years([(1, 10), (2, 20), (3, 20), (3, 30)], flat(2, 3, 0.1), signed: 3)
+    == :split(Split {
+      rates: flat(1, 3, 0.1),
+      relinked_sets: sets([10]),
+      copied_sets: sets([20]),
+      moved_studies: studies([1, 2]),
+    })
 }
 
 test "a fault in the years is given ahead of there being no draft to gain them" {
   links = [(1, 10), (1, 20)]
-  expect plan_years(links, flat(0, 2), signed: 1) fails :year_exists(1)
-  expect plan_years(links, flat(2, 1001), signed: 1) fails :too_many_rates
-  expect plan_years(links, flat(2, 2), signed: 1) fails :no_drafts
+  expect plan_years(links, flat(0, 2, 0.1), signed: 1) fails :year_exists(1)
+  expect plan_years(links, flat(2, 1001, 0.1), signed: 1) fails :too_many_rates
+  expect plan_years(links, flat(2, 2, 0.1), signed: 1) fails :no_drafts
 }

@@ -1,5 +1,6 @@
 import ./access { StudyId }
-import ./rates { Rate, YearRate }
+import ./helpers { in_year }
+import ./rates { Rate }
 
 // Each link is a study, its set and its revision. Every set also holds table 9.
 fn stored(rate: Rate, links: [(Int, Int, Int)], sets: [Int]) -> Stored {
@@ -8,19 +9,19 @@ fn stored(rate: Rate, links: [(Int, Int, Int)], sets: [Int]) -> Stored {
   })
 
   Stored {
-    shared: SharedTable { rates: [YearRate { year: 1, rate }], usage },
+    shared: SharedTable { rates: in_year(1, rate), usage },
     holders: sets.map(set => Holder { set: SetId(set), other_tables: [TableId(9)] }),
   }
 }
 
-fn plan_for(before: Stored, chosen: [Int]) -> Plan {
-  change = planner.Change.set_rates([YearRate { year: 1, rate: 0.5 }])
+fn plan_from(before: Stored, chosen: [Int]) -> Plan {
+  change = planner.Change.set_rates(in_year(1, 0.5))
   planner.plan_edit(before.shared, Edit { chosen: Set.of(chosen.map(id => StudyId(id))), change })
 }
 
 test "an edit in place passes only with its new rates and revisions" {
   before = stored(0.1, [(1, 10, 1), (2, 10, 4)], [10, 20])
-  plan = plan_for(before, [1, 2])
+  plan = plan_from(before, [1, 2])
   for (rate, revision, passes) in [
     (Rate(0.5), 5, true),
     (Rate(0.1), 5, false),
@@ -34,7 +35,7 @@ test "an edit in place passes only with its new rates and revisions" {
 
 test "a split passes when a shared set is copied, an own set relinked and an unused set left" {
   before = stored(0.1, [(1, 10, 1), (2, 10, 1), (1, 20, 1)], [10, 20, 30])
-  plan = plan_for(before, [1])
+  plan = plan_from(before, [1])
   saved = Saved {
     original: stored(0.1, [(2, 10, 1)], [10, 30]),
     table_copy: stored(0.5, [(1, 20, 2), (1, 40, 2)], [20, 40]),

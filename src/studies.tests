@@ -1,13 +1,15 @@
 import tasks
 import server/scenarios { Reply, TestClient, set_peer }
-import ./helpers { add_account, add_set, add_table, ids_at, rates_of, set_rate, sign, with_server }
+import ./helpers {
+  add_account, add_set, add_table, ids_at, rates_of, set_rate, sign, with_server, with_staff,
+  with_two_drafts,
+}
 import ./rates { Rate }
 
 with scenarios
 
 test "a study yields each table of its sets once, and a table lists the studies that share it" {
-  with_server(() => {
-    (ann, rex) = (add_account("ann", :analyst), add_account("rex", :reviewer))
+  with_staff((ann, rex) => {
     (lapse, mortality, unused) = (add_table(ann), add_table(ann, "mortality"), add_table(ann))
     (small, large) = (add_set(ann, [lapse]), add_set(ann, [lapse, mortality]))
     (term, annuity) = (helpers.add_study(ann, [small]), helpers.add_study(ann, [large, small]))
@@ -48,8 +50,7 @@ test "a set that's listed twice in a new study is named" {
 }
 
 test "a new study or a sign-off that's sent again with its key gets its first reply" {
-  with_server(() => {
-    (ann, rex) = (add_account("ann", :analyst), add_account("rex", :reviewer))
+  with_staff((ann, rex) => {
     _ = helpers.add_study(ann, [add_set(ann, [add_table(ann)])])
 
     adding = ann.with_header("idempotency-key", "one study")
@@ -66,8 +67,7 @@ test "a new study or a sign-off that's sent again with its key gets its first re
 }
 
 test "a sign-off leaves the other studies as drafts, and a new study can carry on from its sets" {
-  with_server(() => {
-    (ann, rex) = (add_account("ann", :analyst), add_account("rex", :reviewer))
+  with_staff((ann, rex) => {
     lapse = add_table(ann)
     base = add_set(ann, [lapse])
     (draft, signed) = (helpers.add_study(ann, [base]), helpers.add_study(ann, [base]))
@@ -82,8 +82,7 @@ test "a sign-off leaves the other studies as drafts, and a new study can carry o
 }
 
 test "a reviewer signs a study off once, at the revision that it has" {
-  with_server(() => {
-    (ann, rex) = (add_account("ann", :analyst), add_account("rex", :reviewer))
+  with_staff((ann, rex) => {
     study = helpers.add_study(ann, [add_set(ann, [add_table(ann)])])
     expect sign(ann, study).status() == 403
     expect sign(rex, 99).status() == 404
@@ -99,18 +98,6 @@ test "a reviewer signs a study off once, at the revision that it has" {
 
 // ## Rates come with their revision
 
-// Table 1 is Lapse and table 2 is Interest. Studies 1 and 2 use the one set, which holds both.
-fn with_two_drafts(scene: fn(TestClient, TestClient)) {
-  with_server(() => {
-    (ann, rex) = (add_account("ann", :analyst), add_account("rex", :reviewer))
-    lapse = ann.post("/tables", `{"name":"Lapse","rates":[{"year":1,"rate":0.05}]}`)
-    interest = ann.post("/tables", `{"name":"Interest","rates":[{"year":1,"rate":0.03}]}`)
-    base = add_set(ann, [lapse.int_at("id"), interest.int_at("id")])
-    for name in ["A", "B"] { _ = helpers.add_study(ann, [base], name) }
-    scene(ann, rex)
-  })
-}
-
 fn shown(reply: Reply) -> Text {
   expect reply.status() == 200
   page = json.decode<RatesPage>(reply.body)
@@ -121,7 +108,7 @@ fn shown(reply: Reply) -> Text {
   "revision {page.revision}: {tables.join(", ")}{if page.next is none { "" } else { ", and more" }}"
 }
 
-fn expect_stale(reply: Reply) {
+fn expect_stale_revision(reply: Reply) {
   expect helpers.refusal_in(reply)
     == "409 stale_revision: the study is at another revision, so read the rates again from the start"
   expect not reply.contains("items")
@@ -131,7 +118,7 @@ test "the revision that came with the rates can't sign for a later edit" {
   with_two_drafts((ann, rex) => {
     expect shown(rex.get("/studies/1/rates")) == "revision 1: Lapse 0.05, Interest 0.03"
     expect set_rate(ann, 1, [1], 0.5).status() == 200
-    expect_stale(sign(rex, 1, revision: 1))
+    expect_stale_revision(sign(rex, 1, revision: 1))
     expect rex.get("/studies/1").json_at("signed_at") == "null"
 
     expect shown(rex.get("/studies/1/rates")) == "revision 2: Interest 0.03, Lapse 0.5"
@@ -200,7 +187,7 @@ test "edits in place end a reading" {
     next = begin_reading(rex)
     expect set_rate(ann, 1, [1, 2], 0.06).text_at("outcome") == "edited_in_place"
     expect set_rate(ann, 2, [1, 2], 0.04).text_at("outcome") == "edited_in_place"
-    expect_stale(read_after(rex, next))
+    expect_stale_revision(read_after(rex, next))
     expect read_both_pages(rex) == ["revision 3: Lapse 0.06, and more", "revision 3: Interest 0.04"]
   })
 }
@@ -209,7 +196,7 @@ test "an edit that copies a table ends a reading" {
   with_two_drafts((ann, rex) => {
     next = begin_reading(rex)
     expect set_rate(ann, 1, [1], 0.06).text_at("outcome") == "copied"
-    expect_stale(read_after(rex, next))
+    expect_stale_revision(read_after(rex, next))
     expect read_both_pages(rex) == ["revision 2: Interest 0.03, and more", "revision 2: Lapse 0.06"]
   })
 }
@@ -237,7 +224,7 @@ test "a page that races an edit has the rates that the reading began with, or is
       only: [],
       () => tasks.all(() => set_rate(ann, 2, [1], 0.04), () => read_after(rex, next)),
     )
-    if page.status() != 200 { return expect_stale(page) }
+    if page.status() != 200 { return expect_stale_revision(page) }
     expect shown(page) == "revision 1: Interest 0.03"
   })
 }
@@ -256,7 +243,12 @@ test "at whatever point an edit is saved during a later page, that page never sh
           read_after(rex, next)
         },
       )
-      if page.status() == 200 { expect page.body == undisturbed.body } else { expect_stale(page) }
+      if page.status() == 200 {
+        expect page.body == undisturbed.body
+      } else {
+        expect_stale_revision(page)
+      }
+
       statuses.add(page.status())
     }
 
@@ -293,7 +285,7 @@ test "a page past a study's last table still has a revision, and can be stale" {
     past_the_end = "1.1.{rex.get("/tables?limit=2").text_at("next")}"
     expect shown(read_after(rex, past_the_end)) == "revision 1: "
     expect set_rate(ann, 1, [1, 2]).status() == 200
-    expect_stale(read_after(rex, past_the_end))
+    expect_stale_revision(read_after(rex, past_the_end))
   })
 }
 

@@ -15,6 +15,8 @@ import ./database
 import ./rate_tables
 import ./assumption_sets
 import ./studies
+import ./study_rates
+import ./sign_offs
 import ./sharers
 import ./edits
 import ./added_years
@@ -30,7 +32,7 @@ claim never uses Db.write except [
   rate_tables.add_table,
   assumption_sets.add_set,
   studies.add_study,
-  studies.sign_off,
+  sign_offs.sign_off,
   edits.edit_table,
   added_years.add_years,
   basis_changes.change_basis,
@@ -44,6 +46,8 @@ fn add_routes(edit router: http.Router<User>, for_tokens: db.Database) {
   rate_tables.add_routes(edit router)
   assumption_sets.add_routes(edit router)
   studies.add_routes(edit router)
+  study_rates.add_routes(edit router)
+  sign_offs.add_routes(edit router)
   sharers.add_routes(edit router)
   edits.add_routes(edit router)
   added_years.add_routes(edit router)

@@ -7,6 +7,7 @@ import ./helpers {
   add_account, add_set, add_study, add_table, basis_for, ids_at, rates_of, set_rate, sign, times,
   with_separate_studies, with_server, with_staff,
 }
+import ./posts { LibraryWrite, Post, library_writes }
 import ./rates
 
 with scenarios
@@ -102,29 +103,21 @@ test "whatever fails, an edit that's sent again with its key is made once, and w
   })
 }
 
-test "only analysts build and edit, only reviewers sign off, and strangers read nothing" {
-  with_server(() => {
-    clients = Role.all.map(role => add_account(role.name, role))
-    basis = `{"studies":[1],"changes":[{"table":1,"multiply_by":1}]}`
-    writes = [
-      (Role.analyst, "/tables", `{"name":"lapse","rates":[{"year":1,"rate":0.1}]}`, 201),
-      (Role.analyst, "/sets", `{"name":"base","tables":[1]}`, 201),
-      (Role.analyst, "/studies", `{"name":"term","sets":[1]}`, 201),
-      (Role.analyst, "/tables/1/edits", `{"studies":[1],"rates":[{"year":1,"rate":0.5}]}`, 200),
-      (Role.analyst, "/basis-changes/preview", basis, 200),
-      (Role.analyst, "/basis-changes", basis, 200),
-      (Role.analyst, "/tables/1/years", `{"rates":[{"year":2,"rate":0.5}]}`, 200),
-      (Role.reviewer, "/studies/1/sign-off", `{"revision":3}`, 200),
-    ]
-    for (allowed, path, body, status) in writes {
-      expect anonymous().post(path, body).status() == 401
-      for role in Role.all.filter(role => role != allowed) {
-        expect clients[Int(role)].post(path, body).status() == 403
-      }
-
-      expect clients[Int(allowed)].post(path, body).status() == status
+test "each POST route is for just one role, and never for a stranger" {
+  with_separate_studies(1, (ann, rex) => {
+    (post, clients) = (each(Post.all), [copy ann, copy rex, add_account("ada", :admin)])
+    expect post.send_as(anonymous(), 1).status() == 401
+    for role in Role.all.filter(role => role != post.role) {
+      expect post.send_as(clients[Int(role)], 1).status() == 403
     }
 
+    expect post.send_as(clients[Int(post.role)], 1).status() == post.status
+  })
+}
+
+test "every account may read, and a stranger may not" {
+  with_separate_studies(1, (ann, rex) => {
+    clients = [copy ann, copy rex, add_account("ada", :admin)]
     for path in [
       "/tables", "/tables/1", "/tables/1/studies", "/sets", "/sets/1", "/studies", "/studies/1",
       "/studies/1/rates",
@@ -182,38 +175,18 @@ test "a slow edit is made, though others keep building and signing studies" {
   })
 }
 
-type Chore = new_table | new_set | new_study | sign_off | small_edit | basis_change | new_year
-
-// Table `id` has to be in the set with that id, which the study with that id uses.
-fn Chore.send(self, ann: TestClient, rex: TestClient, id: Int) -> Reply {
-  match self {
-    :new_table => ann.post("/tables", `{"name":"new","rates":[{"year":1,"rate":0.1}]}`)
-    :new_set => ann.post("/sets", `{"name":"new","tables":[1]}`)
-    :new_study => ann.post("/studies", `{"name":"new","sets":[1]}`)
-    :sign_off => sign(rex, id)
-    :small_edit => set_rate(ann, id, [id])
-    :basis_change => basis_for([id], [times(id, 2)]).apply(ann)
-    :new_year => helpers.add_year(ann, id, 3, 0.3)
-  }
-}
-
-// Waits as long as it takes.
-fn Chore.run(self, ann: TestClient, rex: TestClient, id: Int) {
-  expect @send(ann.with_timeout(10m), rex.with_timeout(10m), id).status() is 200 | 201
-}
-
 test "no stream of other writes keeps a slow edit from being made" (
-  chores: [Chore; 30],
+  writes: [LibraryWrite; 30],
   is_copied: Bool,
 ) {
-  with_separate_studies(chores.size + 1, (ann, rex) => {
+  with_separate_studies(writes.size + 1, (ann, rex) => {
     if is_copied { _ = add_study(ann, [1]) }
 
     set_peer("sql", :slow(300ms))
     _ = tasks.all(
-      () => Chore.small_edit.run(ann, rex, 1),
+      () => Post.small_edit.run(ann, rex, 1),
       () => {
-        for i, chore in chores { chore.run(ann, rex, i + 2) }
+        for i, write in writes { write.run(ann, rex, i + 2) }
       },
     )
   })
@@ -223,7 +196,7 @@ test "with more slow writes than connections, each is made, and reads don't wait
   with_separate_studies(40, (ann, rex) => {
     set_peer("sql", :slow(500ms))  // Together they take a minute or two.
     _ = tasks.all(
-      () => tasks.map_index(40, i => Chore.all[i % Chore.all.size].run(ann, rex, i + 1)),
+      () => tasks.map_index(40, i => library_writes[i % library_writes.size].run(ann, rex, i + 1)),
       () => {
         _ = tasks.sleep(10s)
         for path in ["/studies/1", "/studies/1/rates", "/tables/1/studies"] {
@@ -239,7 +212,7 @@ test "with more slow writes than connections, each is made, and reads don't wait
 test "a client that sends its body slowly doesn't hold up other writes" {
   with_separate_studies(2, (ann, rex) => {
     _ = tasks.all(
-      () => Chore.small_edit.run(ann.with_slow_body(40s), rex, 1),
+      () => Post.small_edit.run(ann.with_slow_body(40s), rex, 1),
       () => {
         _ = tasks.sleep(5s)
         expect sign(rex.with_timeout(1s), 2).status() == 200
@@ -269,8 +242,8 @@ fn expect_shut_out(after: Duration, request: fn() -> Reply) {
 
 test "no write is made if its token is replaced while its body is on the way" {
   with_separate_studies(1, (ann, rex) => {
-    (chore, before) = (each(Chore.all), helpers.whole_library(ann))
-    expect_shut_out(1s, () => chore.send(ann.with_slow_body(2s), rex.with_slow_body(2s), 1))
+    (write, before) = (each(library_writes), helpers.whole_library(ann))
+    expect_shut_out(1s, () => write.send(ann.with_slow_body(2s), rex.with_slow_body(2s), 1))
     expect helpers.whole_library(helpers.admin()) == before
   })
 }
@@ -286,13 +259,13 @@ test "no account is changed if its admin's token is replaced while the body is o
 
 test "no write is made if its token is replaced while it waits for its turn" {
   with_separate_studies(5, (ann, rex) => {
-    (amy, chore) = (add_account("amy", :analyst), each(Chore.all))
+    (amy, write) = (add_account("amy", :analyst), each(library_writes))
     set_peer("sql", :slow(300ms))
     _ = tasks.all(
-      () => tasks.map_index(4, i => Chore.small_edit.run(amy, rex, i + 2)),
+      () => tasks.map_index(4, i => Post.small_edit.run(amy, rex, i + 2)),
       () => {
         _ = tasks.sleep(3s)
-        expect_shut_out(2s, () => chore.send(ann, rex, 1))
+        expect_shut_out(2s, () => write.send(ann, rex, 1))
       },
     )
   })
@@ -304,7 +277,7 @@ test "no queue of the library's writes holds up replacing a token, however few c
     set_peer("sql", :slow(500ms))
     when_idle = time_replacement(ada)
     _ = tasks.all(
-      () => tasks.map_index(40, i => Chore.all[i % Chore.all.size].run(ann, rex, i + 1)),
+      () => tasks.map_index(40, i => library_writes[i % library_writes.size].run(ann, rex, i + 1)),
       () => {
         _ = tasks.sleep(40s)  // By now each has signed in, and most are still waiting.
 
@@ -351,24 +324,11 @@ test "a basis change or a sign-off that asks for a dry run isn't made" {
 test "a good POST is refused with any query parameter, which is named, and changes nothing" (
   parameter: url.Param,
 ) {
-  with_separate_studies(1, (ann, rex) => {
-    (admin, before) = (helpers.admin(), helpers.whole_library(ann))
-    basis = `{"studies":[1],"changes":[{"table":1,"multiply_by":2}]}`
-    posts = [
-      (ann, "/tables/1/edits", `{"studies":[1],"rates":[{"year":1,"rate":0.5}]}`),
-      (ann, "/tables/1/years", `{"rates":[{"year":3,"rate":0.5}]}`),
-      (ann, "/basis-changes/preview", basis),
-      (ann, "/basis-changes", basis),
-      (rex, "/studies/1/sign-off", `{"revision":4}`),
-      (ann, "/tables", `{"name":"lapse","rates":[{"year":1,"rate":0.1}]}`),
-      (ann, "/sets", `{"name":"base","tables":[1]}`),
-      (ann, "/studies", `{"name":"term","sets":[1]}`),
-      (admin, "/accounts", `{"name":"eve","role":"admin"}`),
-      (admin, "/accounts/2/token", ""),
-    ]
-    for (client, path, body) in posts {
+  with_separate_studies(Post.all.size, (ann, rex) => {
+    before = helpers.whole_library(ann)
+    for i, post in Post.all {
       for query in ["x=1", "dry_run=1", "studies=1", "&limit&", url.build_query([parameter])] {
-        reply = client.post("{path}?{query}", body)
+        reply = post.send(ann, rex, i + 1, "?{query}")
         expect reply.status() == 400
         name = url.parse_query(query)[0].name
         if name.bytes.is_ascii() and name.size < 50 { expect reply.text_at("error").contains(name) }
@@ -377,7 +337,9 @@ test "a good POST is refused with any query parameter, which is named, and chang
 
     expect helpers.whole_library(ann) == before
     expect test_db.rows("select id from account").size == 3
-    for (client, path, body) in posts { expect client.post("{path}?", body).status() is 200 | 201 }
+    for i, post in Post.all {
+      expect post.send(ann, rex, i + 1, "?").status() == post.status
+    }
   })
 }
 
@@ -397,7 +359,7 @@ test "a small rate with too many digits is told so, wherever it's sent" {
   with_separate_studies(1, (ann, _) => {
     basis = `{"studies":[1],"changes":[{"table":1,"rates":[{"year":1,"rate":N}]}]}`
     factor = `{"studies":[1],"changes":[{"table":1,"multiply_by":N}]}`
-    posts = [
+    requests = [
       ("/tables", `{"name":"lapse","rates":[{"year":1,"rate":N}]}`, "rates[0].rate"),
       ("/tables/1/edits", `{"studies":[1],"rates":[{"year":1,"rate":N}]}`, "rates[0].rate"),
       ("/tables/1/years", `{"rates":[{"year":3,"rate":N}]}`, "rates[0].rate"),
@@ -405,7 +367,7 @@ test "a small rate with too many digits is told so, wherever it's sent" {
       ("/basis-changes", factor, "changes[0].multiply_by"),
       ("/basis-changes/preview", factor, "changes[0].multiply_by"),
     ]
-    for (path, body, field) in posts {
+    for (path, body, field) in requests {
       for number in ["0.000012345678912", "1.2345678912e-05", "1.5E-9", "1E-10"] {
         reply = ann.post(path, body.replace("N", number))
         expect reply.status() == 400 and reply.text_at("field") == field

@@ -1,7 +1,8 @@
 import tasks
-import server/scenarios { TestClient, anonymous, checkpoint }
+import server/scenarios { Reply, TestClient, anonymous, checkpoint, set_peer }
 import server/two_worlds
-import ./helpers { admin, with_server }
+import ./helpers { admin, with_separate_studies, with_server }
+import ./posts { Post, library_writes }
 
 with scenarios
 
@@ -68,20 +69,6 @@ test "nobody else's replies depend on a reviewer's token" {
   )
 }
 
-test "an admin can't get back in by finishing a request that they began with an old token" {
-  with_server(() => {
-    ada = helpers.add_account("ada", :admin)
-    (held, _) = tasks.all(
-      () => ada.with_slow_body(2s).post("/accounts/2/token", "\{ }"),
-      () => {
-        _ = tasks.sleep(1s)
-        expect admin().post("/accounts/2/token", "").status() == 201
-      },
-    )
-    expect held.status() == 401
-  })
-}
-
 test "the first admin isn't told that ADMIN_TOKEN has ended while it still works" {
   with_server(() => {
     is_replaced = admin().post("/accounts/1/token", "").status() == 201
@@ -140,4 +127,74 @@ test "an unknown role is named, and an unknown account gets no token" {
     expect boss.status() == 400 and boss.text_at("field") == "role"
     expect admin().post("/accounts/999999/token", "").status() == 404
   })
+}
+
+// ## Replacing a token while requests are under way
+
+// Sends a request, and replaces the tokens of accounts 2 and 3 while it's under way.
+fn expect_shut_out(after: Duration, request: fn() -> Reply) {
+  (reply, _) = tasks.all(request, () => {
+    _ = tasks.sleep(after)
+    for id in [2, 3] {
+      expect admin().post("/accounts/{id}/token", "").status() == 201
+    }
+  })
+
+  expect reply.status() == 401
+}
+
+test "no write is made if its token is replaced while its body is on the way" {
+  with_separate_studies(1, (ann, rex) => {
+    (write, before) = (each(library_writes), helpers.whole_library(ann))
+    expect_shut_out(1s, () => write.send(ann.with_slow_body(2s), rex.with_slow_body(2s), 1))
+    expect helpers.whole_library(admin()) == before
+  })
+}
+
+// Ada's account is 2, so she can't get back in by finishing a request for a token of her own.
+test "no account is changed if its admin's token is replaced while the body is on the way" {
+  with_server(() => {
+    (ada, _) = (helpers.add_account("ada", :admin), helpers.add_account("ann", :analyst))
+    path = each("/accounts", "/accounts/2/token", "/accounts/3/token")
+    body = if path == "/accounts" { `{"name":"eve","role":"admin"}` } else { "\{ }" }
+    expect_shut_out(1s, () => ada.with_slow_body(2s).post(path, body))
+  })
+}
+
+test "no write is made if its token is replaced while it waits for its turn" {
+  with_separate_studies(5, (ann, rex) => {
+    (amy, write) = (helpers.add_account("amy", :analyst), each(library_writes))
+    set_peer("sql", :slow(300ms))
+    _ = tasks.all(
+      () => tasks.map_index(4, i => Post.small_edit.run(amy, rex, i + 2)),
+      () => {
+        _ = tasks.sleep(3s)
+        expect_shut_out(2s, () => write.send(ann, rex, 1))
+      },
+    )
+  })
+}
+
+test "no queue of the library's writes holds up replacing a token, however few connections there are" {
+  with_separate_studies(40, connections: each(2, 16), (ann, rex) => {
+    (ada, _) =
+      (helpers.add_account("ada", :admin).with_timeout(10m), helpers.add_account("amy", :analyst))
+    set_peer("sql", :slow(500ms))
+    when_idle = time_replacement(ada)
+    _ = tasks.all(
+      () => tasks.map_index(40, i => library_writes[i % library_writes.size].run(ann, rex, i + 1)),
+      () => {
+        _ = tasks.sleep(40s)  // By now each has signed in, and most are still waiting.
+
+        // It may take some more round trips to open a connection, and to prepare its statements.
+        expect time_replacement(ada) < when_idle + 5s
+      },
+    )
+  })
+}
+
+fn time_replacement(client: TestClient) -> Duration {
+  began = Clock.monotonic()
+  expect client.post("/accounts/5/token", "").status() == 201
+  Clock.monotonic() - began
 }

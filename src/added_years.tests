@@ -198,8 +198,6 @@ test "a table that only signed-off studies use gains no years, until a draft use
   })
 }
 
-// ## Callers who act at once, and faults
-
 test "a study that's built from a signed-off study's sets lacks the years that the drafts gained" {
   with_staff((ann, rex) => {
     original = add_table(ann, "Interest")
@@ -237,6 +235,8 @@ test "added years end a reading of a draft, but not of a signed-off study" {
     expect rex.get(rests[1]).status() == if is_signed { 200 } else { 409 }
   })
 }
+
+// ## Callers who act at once, and faults
 
 test "when a new year races a sign-off, the study is either signed without it or left a draft" {
   with_base_and_market((ann, rex) => {

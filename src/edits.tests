@@ -1,10 +1,11 @@
-import server/scenarios { TestClient, checkpoint }
+import tasks
+import server/scenarios { TestClient, checkpoint, kill, start }
 import server/test_db
 import ./helpers {
   add_account, add_set, add_study, add_table, ids_at, rates_of, refusal_in, set_rate, set_rates,
   sign, whole_library, with_server, with_staff,
 }
-import ./rates { YearRate }
+import ./rates { Rate, YearRate }
 
 with scenarios
 
@@ -126,6 +127,8 @@ test "a reviewer can't sign for rates that changed after they read them" {
   })
 }
 
+// ## Rows that don't come out as planned
+
 // These make the database quietly do something other than what a statement asks, as a mistake in
 // the SQL would. Each acts only while its name is in the table `slip`.
 const slips: Sql = """
@@ -222,5 +225,98 @@ test "added years whose rows don't come out as planned are rolled back" {
     expect since.was_logged("aren't the ones that it planned") and whole_library(ann) == before
     set_slip("none")
     expect helpers.add_year(ann, lapse, 3, 0.3).status() == 200
+  })
+}
+
+// ## Callers who act at once, and faults
+
+test "when an edit races a sign-off, exactly one of them happens" {
+  with_staff((ann, rex) => {
+    lapse = add_table(ann)
+    base = add_set(ann, [lapse])
+    study = add_study(ann, [base])
+    if each(false, true) { _ = add_study(ann, [base]) }  // The edit then has to copy.
+
+    statuses = simulate(only: [], () => tasks.map_index(2, i => {
+      if i == 0 { set_rate(ann, lapse, [study]).status() } else { sign(rex, study).status() }
+    }))
+
+    is_signed = rex.get("/studies/{study}").json_at("signed_at") != "null"
+    expect statuses == if is_signed { [409, 200] } else { [200, 409] }
+    expect rates_of(rex, study) == if is_signed { "lapse 0.1 0.2" } else { "lapse 0.5 0.2" }
+  })
+}
+
+test "when each sharer of a table edits it at once, the last one needs no copy" {
+  with_server(() => {
+    ann = add_account("ann", :analyst)
+    lapse = add_table(ann)
+    base = add_set(ann, [lapse])
+    sharers = List.filled_by(3, _ => add_study(ann, [base]))
+    wanted: List<Rate> = [0.3, 0.4, 0.5]
+
+    outcomes = simulate(only: [], () => {
+      tasks.map_index(3, i => set_rate(ann, lapse, [sharers[i]], wanted[i]).text_at("outcome"))
+    })
+
+    expect outcomes.sorted() == ["copied", "copied", "edited_in_place"]
+    expect sharers.map(study => rates_of(ann, study))
+      == ["lapse 0.3 0.2", "lapse 0.4 0.2", "lapse 0.5 0.2"]
+    expect ids_at(ann, "/tables").size == 3 and ids_at(ann, "/sets").size == 3
+  })
+}
+
+test "two edits at once to different years of a table are both kept" {
+  with_server(() => {
+    ann = add_account("ann", :analyst)
+    study = add_study(ann, [add_set(ann, [add_table(ann)])])
+    bodies = [
+      `{"studies":[1],"rates":[{"year":1,"rate":0.7}]}`,
+      `{"studies":[1],"rates":[{"year":2,"rate":0.8}]}`,
+    ]
+    _ = simulate(only: [], () => tasks.map_index(2, i => ann.post("/tables/1/edits", bodies[i])))
+    expect rates_of(ann, study) == "lapse 0.7 0.8"
+    expect ann.get("/studies/{study}").int_at("revision") == 3
+  })
+}
+
+test "a study that's built during an edit keeps the rates that it first showed" {
+  with_staff((ann, rex) => {
+    lapse = add_table(ann)
+    base = add_set(ann, [lapse])
+    first = add_study(ann, [base])
+
+    (_, (late, shown)) = simulate(
+      only: [],
+      () => tasks.all(
+        () => set_rate(ann, lapse, [first]),
+        () => {
+          added = add_study(ann, [base])
+          (added, rates_of(rex, added))
+        },
+      ),
+    )
+    expect sign(rex, late).status() == 200
+    expect rates_of(rex, late) == shown and rates_of(rex, first) == "lapse 0.5 0.2"
+  })
+}
+
+test "whatever fails, an edit that's sent again with its key is made once, and whole" {
+  with_server(() => {
+    ann = add_account("ann", :analyst)
+    lapse = add_table(ann)
+    base = add_set(ann, [lapse])
+    (draft, signed) = (add_study(ann, [base]), add_study(ann, [base]))
+    expect sign(add_account("rex", :reviewer), signed).status() == 200
+
+    retrying = ann.with_header("idempotency-key", "one edit")
+    _ = simulate(() => set_rate(retrying, lapse, [draft]))
+    expect set_rate(retrying, lapse, [draft]).text_at("outcome") == "copied"
+
+    kill()
+    start([])
+    expect rates_of(ann, draft) == "lapse 0.5 0.2" and rates_of(ann, signed) == "lapse 0.1 0.2"
+    expect ids_at(ann, "/tables").size == 2 and ids_at(ann, "/sets").size == 2
+    expect ann.get("/studies/{draft}").int_at("revision") == 2
   })
 }

@@ -1,4 +1,6 @@
 import json
+import server/scenarios
+import ./helpers { rates_of, with_separate_studies }
 
 fn parse(text: Str) -> Rates { json.decode<Rates>(text) }
 
@@ -79,4 +81,33 @@ test "a vast exponent is refused for the right reason, and other values as usual
   for other in ["1e{vast}", "0e-{vast}", "null", "true", "[]", `"0.5"`, `"1e-10"`, `"text"`] {
     expect reading_of<Rate>(other) == reading_of<UsualRate>(other)
   }
+}
+
+test "a small rate with too many digits is told so, wherever it's sent" with scenarios {
+  with_separate_studies(1, (ann, _) => {
+    basis = `{"studies":[1],"changes":[{"table":1,"rates":[{"year":1,"rate":N}]}]}`
+    factor = `{"studies":[1],"changes":[{"table":1,"multiply_by":N}]}`
+    requests = [
+      ("/tables", `{"name":"lapse","rates":[{"year":1,"rate":N}]}`, "rates[0].rate"),
+      ("/tables/1/edits", `{"studies":[1],"rates":[{"year":1,"rate":N}]}`, "rates[0].rate"),
+      ("/tables/1/years", `{"rates":[{"year":3,"rate":N}]}`, "rates[0].rate"),
+      ("/basis-changes", basis, "changes[0].rates[0].rate"),
+      ("/basis-changes", factor, "changes[0].multiply_by"),
+      ("/basis-changes/preview", factor, "changes[0].multiply_by"),
+    ]
+    for (path, body, field) in requests {
+      for number in ["0.000012345678912", "1.2345678912e-05", "1.5E-9", "1E-10"] {
+        reply = ann.post(path, body.replace("N", number))
+        expect reply.status() == 400 and reply.text_at("field") == field
+        expect reply.text_at("error") == "{field}: must have at most 9 digits after the point"
+      }
+
+      expect ann.post(path, body.replace("N", "1E6")).text_at("error")
+        == "{field}: must be more than -1000000 and less than 1000000"
+    }
+
+    small = `{"studies":[1],"rates":[{"year":1,"rate":1.2345e-05},{"year":2,"rate":1.000E-9}]}`
+    expect ann.post("/tables/1/edits", small).status() == 200
+    expect rates_of(ann, 1) == "lapse 0.000012345 0.000000001"
+  })
 }

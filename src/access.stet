@@ -65,11 +65,6 @@ pub Previewer is verbs.Caller<User> {
 // ## Writers
 // An Analyst, a Reviewer or an Admin has the turn to write, until their transaction ends.
 
-// A large edit can't be sent in parts, since each part would get a copy of its own. Any other write
-// may have to wait for one.
-pub const write_time_limit = 5m
-pub const patient = http.Options { time_limit: write_time_limit }
-
 // Accounts have their own, so that replacing a token needn't wait for its owner's edits.
 type Queue = library | accounts
 

@@ -1,7 +1,6 @@
 // Admins add accounts, and hand out their tokens.
 import error
 import json { Json }
-import settings
 import sql { Row }
 import server/auth
 import server/db { Db, Tx }
@@ -10,21 +9,12 @@ import server/row
 import server/verbs { Caller, Verbs }
 import ./access { Admin, Role, User }
 import ./inputs { Name }
-
-// A write holds a connection while it waits for its turn, so a long queue takes all that
-// transactions may have. This shares that pool, but may use one more. Two of any pool are kept for
-// reads, and a pool always allows one transaction.
-pub fn open_for_tokens() -> db.Database {
-  var opened = db.open_from_settings(db.all_read_committed())
-  opened.acquire_timeout = access.write_time_limit
-  opened.set_max_connections(max(settings.int("SQL_POOL", min: 1) else 16, 3) + 1)
-  opened
-}
+import ./limits
 
 pub fn add_routes(edit router: http.Router<User>, for_tokens: db.Database) {
   from for_tokens
 
-  router.with(access.patient, group => {
+  router.with(limits.for_writes, group => {
     group.change("POST /accounts", add_account)
 
     // A token is never stored, so a retry can't be sent the same one. It gets a new one.

@@ -7,12 +7,12 @@ import server/row
 import server/verbs { Verbs }
 import ./access { Analyst, TableId, User }
 import ./edits
+import ./limits
 import ./rate_tables { RateTable }
 import ./rates { Rates }
 
 pub fn add_routes(edit router: http.Router<User>) {
-  heavy = http.Options { time_limit: access.write_time_limit, cpu: 2s }
-  router.with(heavy, group => group.change("POST /tables/:id/years", add_years))
+  router.with(limits.for_edits, group => group.change("POST /tables/:id/years", add_years))
 }
 
 data NewYears is Json { rates: Rates }

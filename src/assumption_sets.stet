@@ -8,9 +8,10 @@ import server/row
 import server/verbs { Verbs }
 import ./access { Analyst, SetId, TableId, User }
 import ./inputs { Name, Paging }
+import ./limits
 
 pub fn add_routes(edit router: http.Router<User>) {
-  router.with(access.patient, group => group.change("POST /sets", add_set))
+  router.with(limits.for_writes, group => group.change("POST /sets", add_set))
   router.read("GET /sets", list_sets)
   router.read("GET /sets/:id", show_set)
 }

@@ -16,20 +16,13 @@ import ./basis_stored { Asked, Saved }
 import ./excerpts { Excerpt, Reading }
 import ./inputs { Chosen }
 import ./large_replies
+import ./limits
 import ./rates { Rate, Rates }
 import ./saving
 
-// A change has to fit wherever its preview did. It also reads its rows back and keeps its reply,
-// which takes two or three times the memory and CPU time. Only one runs at a time.
-const preview_memory = 256 << 20
-const preview_cpu = 8s
-pub const change_cpu = preview_cpu * 3
-
 pub fn add_routes(edit router: http.Router<User>) {
-  for_preview = http.Options { ..access.patient, cpu: preview_cpu, memory: preview_memory }
-  for_change = http.Options { ..access.patient, cpu: change_cpu, memory: preview_memory * 8 }
-  router.with(for_preview, group => group.read("POST /basis-changes/preview", preview))
-  router.with(for_change, group => {
+  router.with(limits.for_previews, group => group.read("POST /basis-changes/preview", preview))
+  router.with(limits.for_basis_changes, group => {
     large_replies.change(edit group, "POST /basis-changes", change_basis)
   })
 }

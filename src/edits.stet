@@ -9,6 +9,7 @@ import server/http
 import server/verbs { Verbs }
 import ./access { Analyst, SetId, StudyId, TableId, User }
 import ./inputs { Chosen }
+import ./limits
 import ./planner { Audience, Change, Edit, Outcome, Refusal, SharedTable, Split, Use }
 import ./rate_tables { RateTable }
 import ./rates { Rates }
@@ -17,8 +18,7 @@ import ./set_links
 import ./stored { Holder, Saved, Stored }
 
 pub fn add_routes(edit router: http.Router<User>) {
-  heavy = http.Options { time_limit: access.write_time_limit, cpu: 2s }
-  router.with(heavy, group => group.change("POST /tables/:id/edits", edit_table))
+  router.with(limits.for_edits, group => group.change("POST /tables/:id/edits", edit_table))
 }
 
 data NewEdit is Json { studies: Chosen, rates: Rates }

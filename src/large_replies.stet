@@ -11,6 +11,7 @@ import server/repeats
 import server/row
 import server/verbs { Caller }
 import ./access { Analyst, User }
+import ./limits
 
 pub fn change<A: record of Input, R: Json + Owned>(
   edit router: http.Router<User>,
@@ -44,8 +45,9 @@ fn find(analyst: Analyst, edit tx: Tx, remembered: Str) -> Text {
 }
 
 fn keep(analyst: Analyst, edit tx: Tx, reply: Str) -> Int {
-  // A key lasts for a day. A row is dated from before its write got the turn, so it's kept longer.
-  tx.execute("delete from {analyst.kept_replies()} where kept_at < now() - {25h}")
+  tx.execute(
+    "delete from {analyst.kept_replies()} where kept_at < now() - {limits.kept_reply_lifetime}"
+  )
   row.required(
     tx.execute_one<Int>("insert into {analyst.kept_replies()} (body) values ({reply}) returning id")
   )

@@ -11,6 +11,7 @@ import server/db { Db, Tx }
 import server/http
 import ./access { Role, User }
 import ./accounts
+import ./connections
 import ./database
 import ./rate_tables
 import ./assumption_sets
@@ -70,12 +71,9 @@ fn main() {
   // Check the settings first, since a migration can't be undone.
   http_config.validate(host)
 
-  // Writes take turns (access.stet), and each has to see what was saved while it waited.
-  var opened = db.open_from_settings(db.all_read_committed())
-  opened.acquire_timeout = access.write_time_limit
-  opened.idle_transaction_timeout = basis_changes.change_cpu  // It's idle while that computes.
+  var opened = connections.open()
   opened.migrate<database.Migrations>()
-  for_tokens = accounts.open_for_tokens()
+  for_tokens = connections.open_for_tokens()
 
   // Up to four cores serve requests. They share what's created above, and the database's
   // connections. Each has its own copy of anything that's created inside this call.

@@ -8,15 +8,12 @@ import server/row
 import server/verbs { Verbs }
 import ./access { Analyst, TableId, User }
 import ./inputs { Name, Paging }
+import ./limits
 import ./rates { Rates }
 
-// For a page of tables, which may have 100,000 rates. Those take some 15 ms on a fast machine, but
-// a slow one can reach the usual 250 ms. The limits on a page already bound the work.
-pub const for_pages = http.Options { cpu: 10s }
-
 pub fn add_routes(edit router: http.Router<User>) {
-  router.with(access.patient, group => group.change("POST /tables", add_table))
-  router.with(for_pages, group => group.read("GET /tables", list_tables))
+  router.with(limits.for_writes, group => group.change("POST /tables", add_table))
+  router.with(limits.for_pages_of_tables, group => group.read("GET /tables", list_tables))
   router.read("GET /tables/:id", show_table)
 }
 

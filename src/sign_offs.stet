@@ -6,10 +6,11 @@ import server/http
 import server/row
 import server/verbs { Verbs }
 import ./access { Reviewer, StudyId, User }
+import ./limits
 import ./studies { Study, find_study, stale_revision, studies_with_sets }
 
 pub fn add_routes(edit router: http.Router<User>) {
-  router.with(access.patient, group => group.change("POST /studies/:id/sign-off", sign_off))
+  router.with(limits.for_writes, group => group.change("POST /studies/:id/sign-off", sign_off))
 }
 
 // The revision that the reviewer read, so that they can't sign for rates that they haven't seen.

@@ -8,9 +8,10 @@ import server/row
 import server/verbs { Verbs }
 import ./access { Analyst, SetId, StudyId, User }
 import ./inputs { Name, Paging }
+import ./limits
 
 pub fn add_routes(edit router: http.Router<User>) {
-  router.with(access.patient, group => group.change("POST /studies", add_study))
+  router.with(limits.for_writes, group => group.change("POST /studies", add_study))
   router.read("GET /studies", list_studies)
   router.read("GET /studies/:id", show_study)
 }

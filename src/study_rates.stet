@@ -7,11 +7,12 @@ import server/http { SignedIn }
 import server/verbs { Verbs }
 import ./access { StudyId, User }
 import ./inputs { Paging }
+import ./limits
 import ./rate_tables { RateTable }
 import ./studies { stale_revision }
 
 pub fn add_routes(edit router: http.Router<User>) {
-  router.with(rate_tables.for_pages, group => group.read("GET /studies/:id/rates", list_rates))
+  router.with(limits.for_pages_of_tables, group => group.read("GET /studies/:id/rates", list_rates))
 }
 
 data TableAtRevision is Row { rate_table: RateTable, revision: Int }

@@ -23,7 +23,7 @@ import ./edits
 import ./added_years
 import ./basis_changes
 import ./large_replies
-import ./queries
+import ./query_parameters
 
 // Only these write to the database. One that changes a study's rates has to raise its revision, so
 // have it check its rows as make_edit does.
@@ -86,7 +86,7 @@ fn main() {
         request => access.sign_in(request, admin_token),
         http.json_errors,
         router => add_routes(edit router, for_tokens),
-        order: queries.Strict {},
+        order: query_parameters.RefusedOnPost {},
       )
     }
   })

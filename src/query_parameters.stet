@@ -4,9 +4,10 @@ import url
 import server/http
 import ./access { User }
 
-pub data Strict {}
+// The server's order of checks, with this one ahead of a route's own.
+pub data RefusedOnPost {}
 
-pub Strict is http.Order<User> {
+pub RefusedOnPost is http.Order<User> {
   fn answer(self, edit arrived: http.Arrived<User>, steps: http.OrderSteps<User>) -> http.Response {
     arrived.require_path()
     route = arrived.require_route()

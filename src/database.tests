@@ -111,11 +111,14 @@ test "a study's sets are frozen when another program signs it" {
 }
 
 test "the sets of a study that was signed before they were listed are frozen" {
-  earlier = Migrations.steps[..21]  // create_signed_set is next.
   settings = ["ADMIN_TOKEN={helpers.admin_token}"]
-  test_db.run(main.main, earlier, settings: settings, inserts: [one_draft, signing], () => {
-    expect_set_1_frozen()
-  })
+  test_db.run(
+    main.main,
+    before_signed_set,
+    settings: settings,
+    inserts: [one_draft, signing],
+    () => { expect_set_1_frozen() },
+  )
 }
 
 test "a study can't be signed while one of its sets is left out of the list" {

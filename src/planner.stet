@@ -1,12 +1,10 @@
 // Decides what an edit changes in place and what it copies. This uses no database: edits.stet
 // finds the table's uses, and carries out the plan.
-import sql { Row }
 import ./access { SetId, StudyId }
 import ./rates { Rates, Year }
 
 // One way in which a study reaches the table. It has one for each of its sets that holds the table.
 pub data Use { study: StudyId, set: SetId, revision: Int, is_signed: Bool }
-pub Use is Row
 
 // The table that's being edited, with all of its uses.
 pub data SharedTable { rates: Rates, usage: List<Use> }

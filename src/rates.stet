@@ -29,14 +29,22 @@ fn refused_number(reader: json.In) -> json.Number? {
   json.get<json.Number>(edit ahead)
 }
 
+// Whether the number would need over nine digits after the point, if it were written out with no
+// exponent or trailing zeros. This goes by its text, since no Decimal could hold it.
 fn has_extra_places(number: json.Number) -> Bool {
   written = number.source.lower_ascii()
   (mantissa, exponent) = written.cut('e')
   (whole, fraction) = mantissa.cut('.')
   digits = "{whole}{fraction else ""}"
   last = digits.bytes.find_last_where(digit => digit is '1'..='9') else return false
+
+  // How far the last digit that isn't 0 is past the point, which is 2 for 1.250 and -2 for 1200. A
+  // minus sign is counted in both `last` and `whole`, so it cancels out.
   places = last + 1 - whole.size
   power = exponent else return places > 9
+
+  // The exponent moves the point, so this is `places - power > 9`, in a form that can't overflow.
+  // If it's too long for an Int, its sign decides.
   (power.to_int() else return power.starts_with("-")) < places - 9
 }
 

@@ -37,8 +37,8 @@ data StudyKey is Row { id: StudyId }
 // Returns where a search should start, whether or not that study uses the table. Only the database
 // library can read its cursor, so this asks it for a page of one study.
 fn first_study_after(cursor: Text?) -> StudyId? {
-  db.page<StudyKey>(access.studies(), "id", PageRequest { after: cursor, limit: 1 }).items
-    .first()?.id
+  just_one = PageRequest { after: cursor, limit: 1 }
+  db.page<StudyKey>(access.studies(), "id", just_one).items.first()?.id
 }
 
 // One more than the page holds, which shows whether there's another page.
